@@ -1,0 +1,74 @@
+// The workout: one interval on each line, as in `recovery 1:00 min=0:45 Drink some water`.
+import unicode
+import ./clock { Millis }
+
+pub type Length = Millis where it > 0
+pub type Rpm = Int where 1 <= it <= 999
+pub data RpmRange { low: Rpm, high: Rpm } where low <= high
+
+// The running total that an interval's gained or lost time counts toward. Easy riding has none, so
+// it can absorb a shift for free.
+pub type Load = effort | recovery | easy
+
+pub table Kind | load: Load | low_rpm: Rpm | high_rpm: Rpm {
+  warmup       | :easy      | 60           | 100
+  flat         | :effort    | 80           | 110
+  climb        | :effort    | 60           | 80
+  sprint       | :effort    | 100          | 130
+  recovery     | :recovery  | 55           | 90
+  cooldown     | :easy      | 50           | 80
+}
+
+pub data Interval {
+  kind: Kind,
+  length: Length,
+  minimum: Length? = none,
+  rpm: RpmRange? = none,
+  label: Text = "",
+} where (minimum else length) <= length
+
+pub table Mistake | message: Str {
+  not_utf8        | "the line isn't UTF-8"
+  bad_kind        | "expected warmup, flat, climb, sprint, recovery or cooldown"
+  bad_length      | "expected a length such as 0:30, above zero and at most 24 hours"
+  bad_minimum     | "expected a minimum such as min=0:45, above zero"
+  long_minimum    | "the minimum is longer than the interval"
+  bad_rpm         | "expected a range such as rpm=80-100, from 1 to 999"
+  bad_setting     | "a word with = has to be min=TIME or rpm=LOW-HIGH, each at most once"
+}
+
+// Returns none for a blank line or a comment.
+pub fn parse_line(line: [u8]) -> Interval? {
+  text = line.utf8() else fail Mistake.not_utf8
+  words = unicode.trim(text).words().list()
+  if words.is_empty() or words[0].starts_with("#") { return none }
+
+  kind = Kind.from_name(words[0].lower_ascii()) else fail Mistake.bad_kind
+  length = parse_length(words.get(1) else "") else fail Mistake.bad_length
+
+  // A mistyped setting is refused, since as part of the label it would silently do nothing.
+  var minimum: Length? = none, rpm: RpmRange? = none, label = List<Str>()
+  for word in words[2..] {
+    (name, value) = word.cut('=')
+    match (name.lower_ascii(), value) {
+      (_, none) => label.push(word)
+      ("min", some(time)) if minimum is none =>
+        minimum = parse_length(time) else fail Mistake.bad_minimum
+      ("rpm", some(range)) if rpm is none => rpm = parse_rpm(range) else fail Mistake.bad_rpm
+      else => fail Mistake.bad_setting
+    }
+  }
+
+  if minimum is some(shortest) and shortest > length { fail Mistake.long_minimum }
+  Interval { kind, length, minimum, rpm, label: label.join(" ") }
+}
+
+fn parse_length(text: Str) -> Length? { Length.of(try clock.parse(text)) }
+
+fn parse_rpm(text: Str) -> RpmRange? {
+  (from, to) = text.cut('-')
+  low = try Rpm.of(try from.parse_digits(10))
+  high = try Rpm.of(try (try to).parse_digits(10))
+  if low > high { return none }
+  RpmRange { low, high }
+}
