@@ -1,0 +1,55 @@
+const header = "title,length,bpm,overlap,phrase,intro\n"
+
+test "reads songs, and fills in blank cells" {
+  expect parse(header + "\"Samba, já\", 3:45 ,127.95,7.5,16,0.4\n\n,,,,,\nTwo,200,90,,,\n") == [
+    Song {
+      title: "Samba, já",
+      length: 225_000,
+      tempo: 127_950,
+      overlap: 7500,
+      phrase: 16,
+      intro: 400,
+    },
+    Song { title: "Two", length: 200_000, tempo: 90_000, overlap: 0, phrase: 32, intro: 0 },
+  ]
+}
+
+test "reads a Brazilian spreadsheet's export, with its columns in any order" {
+  expect parse("\u{feff}BPM;Title;Length;Phrase;Overlap\r\n127,5;Garoa;3:00;32;2,5\r\n")
+    == [Song { title: "Garoa", length: 180_000, tempo: 127_500, overlap: 2500 }]
+}
+
+test "refuses a missing or unknown column" {
+  text = each("", "title,length,bpm\n", "title,length,bpm,overlap,phrase,into\n")
+  expect parse(text) fails BadRow { line: 1, mistake: :bad_header }
+}
+
+test "refuses a playlist with no songs" {
+  expect parse(header) fails BadRow { mistake: :no_songs, .. }
+}
+
+test "names each mistake and its line" {
+  (row, mistake) = each(
+    ("b,,120,0,32,0", Mistake.bad_length),
+    ("b,0,120,0,32,0", Mistake.bad_length),
+    ("b,60,19.999,0,32,0", Mistake.bad_tempo),
+    ("b,60,400.001,0,32,0", Mistake.bad_tempo),
+    ("b,60,120,-1,32,0", Mistake.bad_overlap),
+    ("b,60,120,0,0,0", Mistake.bad_phrase),
+    ("b,60,120,0,32,x", Mistake.bad_intro),
+    ("b,60,120,40,32,20", Mistake.nothing_left),
+    ("b,9.999,120,0,32,0", Mistake.buried),
+  )
+
+  _ = parse("{header}a,60,120,10,32,0\n{row}\n") catch BadRow(found) {
+    expect found == BadRow { line: 3, mistake }
+    return
+  }
+
+  expect false
+}
+
+// With an unquoted decimal comma, the later cells would all land in the wrong columns.
+test "refuses a row with too many cells" {
+  expect parse(header + "a,60,127,5,0,32,0\n") fails csv.ParseError { kind: :wrong_cell_count, .. }
+}
