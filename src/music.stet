@@ -1,0 +1,55 @@
+// The playlist laid out on the class's clock, which starts with the first song.
+import ./playlist { Song }
+
+// What a cue falls on.
+pub type Landing = phrase | beat | off_beat
+pub data Beat { time: Int, landing: Landing }
+
+// A song's beats count from its first one until it ends, or until the next song's first beat if
+// that comes sooner. So only one song leads at a time, even in an overlap.
+type Track { song: Song, first_beat: Int, end: Int }
+
+pub type Music { tracks: List<Track>, pub readonly end: Int }
+
+pub fn Music.new(songs: [Song]) -> Music {
+  var tracks = List<Track>(), start = 0, end = 0
+  for i, song in songs {
+    end = start + song.length
+    next_start = end - song.overlap
+    handover = if songs.get(i + 1) is some(next) { min(end, next_start + next.intro) } else { end }
+    tracks.push(Track { song, first_beat: start + song.intro, end: handover })
+    start = next_start
+  }
+
+  Music { tracks, end }
+}
+
+// A minute in milliseconds, scaled as a Tempo is.
+const scaled_minute = 60_000_000
+
+// Each beat is rounded by itself, so that the error doesn't grow through a song.
+fn Track.beat_time(self, number: Int) -> Int {
+  @first_beat + (number * scaled_minute + @song.tempo / 2) / @song.tempo
+}
+
+// Returns the beats from `from` up to and including `to`, in order.
+pub fn Music.beats_between(self, from: Int, to: Int) -> List<Beat> {
+  var beats = List<Beat>()
+  for track in @tracks[@tracks.partition_point(track => track.end <= from)..] {
+    if track.first_beat > to { break }
+    var number = max(from - track.first_beat, 0) * track.song.tempo / scaled_minute
+    loop {
+      time = track.beat_time(number)
+      if time > to or time >= track.end { break }
+      landing: Landing = if number % track.song.phrase == 0 { :phrase } else { :beat }
+      if time >= from { beats.push(Beat { time, landing }) }
+      number += 1
+    }
+  }
+
+  beats
+}
+
+pub fn Music.landing_at(self, time: Int) -> Landing {
+  @beats_between(time, time).first()?.landing else :off_beat
+}

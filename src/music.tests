@@ -1,0 +1,70 @@
+fn phrase_starts(music: Music) -> List<Int> {
+  music.beats_between(0, music.end).filter(beat => beat.landing == :phrase).map(beat => beat.time)
+}
+
+test "an overlap starts the next song early, and that song leads from its first beat" {
+  music = Music([
+    Song { title: "a", length: 50_000, tempo: 120_000, overlap: 5000 },
+    Song { title: "b", length: 30_000, tempo: 96_000, overlap: 9000, intro: 1000 },
+  ])
+
+  // The first song's phrase at 48 seconds is under the second song.
+  expect phrase_starts(music) == [0, 16_000, 32_000, 46_000, 66_000]
+  expect music.landing_at(45_500) == :beat
+  expect music.landing_at(46_500) == :off_beat
+  expect music.landing_at(46_625) == :beat
+
+  // Nothing follows the last song, so its overlap is ignored.
+  expect music.end == 75_000
+}
+
+test "there are no beats during an intro, or after the music" {
+  song = Song { title: "a", length: 10_000, tempo: 120_000, intro: 2000 }
+  music = Music([song, song])
+  expect music.beats_between(-5000, 1999).is_empty()
+  expect music.beats_between(10_000, 11_999).is_empty()
+  expect music.beats_between(20_000, 99_000).is_empty()
+}
+
+test "rounding doesn't build up through a long mix" {
+  music = Music([Song { title: "mix", length: 7_200_000, tempo: 127_000, phrase: 127 }])
+  expect phrase_starts(music) == List.filled_by(120, minute => minute * 60_000)
+}
+
+type Brief = Int where 0 <= it <= 4000
+data Sample { body: Brief, intro: Brief, overlap: Brief, tempo: playlist.Tempo, extra_beats: u8 }
+
+// Plays every song in full, and keeps the beats that come before the next song's first one.
+fn every_beat(songs: [Song]) -> List<Beat> {
+  var beats = List<Beat>(), start = 0
+  for song in songs {
+    beats.retain(beat => beat.time < start + song.intro)
+    for number in 0..200 {
+      exact = F64(number * 60_000_000) / F64(song.tempo)
+      offset = song.intro + (exact.round().to_int() else panic("it's small"))
+      landing: Landing = if number % song.phrase == 0 { :phrase } else { :beat }
+      if offset < song.length { beats.push(Beat { time: start + offset, landing }) }
+    }
+
+    start += song.length - song.overlap
+  }
+
+  beats
+}
+
+test "finds the same beats as playing every song" (samples: List<Sample>, from: u16, span: u16) {
+  songs = samples.map(sample => Song {
+    title: "",
+    length: sample.intro + sample.body + sample.overlap + 1,
+    tempo: sample.tempo,
+    overlap: sample.overlap,
+    phrase: Int(sample.extra_beats) + 1,
+    intro: sample.intro,
+  })
+
+  music = Music(songs)
+  beats = every_beat(songs)
+  to = Int(from) + span
+  expect music.beats_between(from, to) == beats.filter(beat => from <= beat.time <= to)
+  expect beats.all(beat => music.landing_at(beat.time) == beat.landing)
+}
