@@ -1,0 +1,112 @@
+import ./playlist { Song }
+import ./workout { Kind }
+
+const usual = Limits { shift: 10_000, drift: 10_000, flex: 25 }
+
+// At 120 bpm, a beat is half a second, and 32 of them are 16 seconds.
+fn steady(phrase: Int = 32, length: Int = 3_600_000) -> Music {
+  Music([Song { title: "", length, tempo: 120_000, phrase }])
+}
+
+fn plan(intervals: [Interval], music: Music, limits: Limits, lookahead: Int = 4) -> List<Slot> {
+  var planner = Planner(limits, lookahead), slots = List<Slot>()
+  for interval in intervals {
+    if planner.add(interval, music) is some(slot) { slots.push(slot) }
+  }
+
+  slots + planner.finish(music)
+}
+
+fn read(text: Str) -> List<Interval> {
+  text.split(';').filter_map(line => workout.parse_line(line) catch _ { panic("it's valid") })
+}
+
+fn ends(text: Str, music: Music, limits: Limits = usual, lookahead: Int = 4) -> List<Int> {
+  plan(read(text), music, limits, lookahead).map(slot => slot.end.time)
+}
+
+test "cues move to phrase starts, and the class ends on time" {
+  expect ends("warmup 60; sprint 30; cooldown 60", steady()) == [64_000, 96_000, 150_000]
+}
+
+test "a sprint that ran long is repaid by a later one" {
+  text = "warmup 64; sprint 29; recovery 35; sprint 28.2; cooldown 60"
+
+  // Alone, the second sprint would end at the nearest phrase, which is at 160 seconds.
+  expect ends("warmup 128; sprint 28.2; cooldown 60", steady(16))[1] == 160_000
+  expect ends(text, steady(16)) == [64_000, 96_000, 128_000, 152_000, 216_200]
+}
+
+test "a recovery starts early, off the phrase, so that it's whole and the sprint is on one" {
+  expect ends("warmup 48; recovery 19 min=19; sprint 32; cooldown 60", steady())
+    == [45_000, 64_000, 96_000, 159_000]
+}
+
+test "a sprint misses its phrase if that would take a recovery below its minimum" {
+  limits = Limits { ..usual, shift: 5000 }
+  expect ends("recovery 20 min=16; sprint 20", steady(), limits) == [16_000, 40_000]
+  expect ends("recovery 20 min=16.001; sprint 20", steady(), limits) == [20_000, 40_000]
+}
+
+test "a cue isn't moved late unless the intervals in view can give the time back" {
+  text = "warmup 60; recovery 32 min=32; recovery 32 min=32"
+  expect ends(text, steady()) == [60_000, 92_000, 124_000]
+  expect ends(text + "; cooldown 60", steady()) == [64_000, 96_000, 128_000, 184_000]
+  expect ends(text + "; cooldown 60", steady(), lookahead: 1)[0] == 60_000
+}
+
+test "with no flex, a sprint moves whole" {
+  text = "warmup 60 min=30; sprint 20.123; cooldown 60 min=30"
+  expect ends(text, steady(), Limits { ..usual, flex: 0 }) == [64_000, 84_123, 140_123]
+}
+
+test "after the music has ended, debts are still repaid" {
+  text = "warmup 32; sprint 30; recovery 60; sprint 30; cooldown 60"
+  expect plan(read(text), steady(length: 70_000), usual).last()?.end.effort_gain == 0
+}
+
+test "forty rounds that don't fit the phrases keep to the plan" {
+  text = "warmup 64;" + "sprint 28; recovery 36;".repeat(40) + "cooldown 60"
+  slots = plan(read(text), steady(), usual)
+  sprints = slots.filter(slot => slot.interval.kind == :sprint)
+  expect sprints.all(slot => slot.start.time % 16_000 == 0)
+  expect (sprints.sum(slot => slot.length()) - 40 * 28_000).abs() <= 10_000
+}
+
+type Short = Int where 0 <= it <= 40_000
+data Step { kind: Kind, length: Short, spare: Short? }
+
+fn Step.interval(self) -> Interval {
+  length = @length + 1
+  Interval { kind: @kind, length, minimum: @spare.map(spare => max(length - spare, 1)) }
+}
+
+test "any class keeps every rule" (
+  steps: List<Step>,
+  tempo: playlist.Tempo,
+  phrase: u8,
+  shift: Short,
+  drift: Short,
+  flex: schedule.Percent,
+  lookahead: Lookahead,
+) {
+  set_time_limit(120s)
+  song = Song { title: "", length: 90_000, tempo, phrase: Int(phrase) + 1, overlap: 3000 }
+  intervals = steps.map(step => step.interval())
+  slots = plan(intervals, Music([song, song]), Limits { shift, drift, flex }, lookahead)
+  expect slots.map(slot => slot.interval) == intervals
+
+  var planned = 0, time = 0, effort = 0, recovery = 0
+  for slot in slots {
+    expect slot.start.time == time and (time - planned).abs() <= shift
+    length = slot.end.time - time
+    expect length >= (slot.interval.minimum else 1)
+    if slot.interval.kind is :flat | :climb | :sprint { effort += length - slot.interval.length }
+    if slot.interval.kind is :recovery { recovery += length - slot.interval.length }
+    expect effort.abs() <= drift and recovery.abs() <= drift
+    planned += slot.interval.length
+    time += length
+  }
+
+  expect time == planned
+}
