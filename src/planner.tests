@@ -1,3 +1,4 @@
+import random
 import ./playlist { Song }
 import ./workout { Kind }
 
@@ -109,4 +110,65 @@ test "any class keeps every rule" (
   }
 
   expect time == planned
+}
+
+// The cues of a class: how many sprints start on a phrase, and how many cues of any kind do.
+fn score(intervals: [Interval], starts: [Int], phrase_length: Int) -> (Int, Int) {
+  var hits = List<Kind>()
+  for i, interval in intervals {
+    if starts[i] % phrase_length == 0 { hits.push(interval.kind) }
+  }
+
+  (hits.count(kind => kind == :sprint), hits.size)
+}
+
+// Says whether the intervals may run between these times, under the README's default limits.
+fn is_legal(intervals: [Interval], times: [Int]) -> Bool {
+  var planned = 0, effort = 0, recovery = 0
+  for i in 0..times.size - 1 {
+    interval = intervals[i]
+    length = times[i + 1] - times[i]
+    planned += interval.length
+    if interval.kind is :flat | :climb | :sprint {
+      effort += length - interval.length
+      if 4 * length > 5 * interval.length { return false }
+    }
+
+    if interval.kind is :recovery { recovery += length - interval.length }
+    if length < (interval.minimum else (3 * interval.length).ceil_div(4)) { return false }
+    if [times[i + 1] - planned, effort, recovery].any(gap => gap.abs() > 10_000) { return false }
+  }
+
+  true
+}
+
+// Tries every way to put the remaining cues on whole seconds, which are the beats at 60 bpm.
+fn best_score(intervals: [Interval], times: [Int], phrase_length: Int) -> (Int, Int)? {
+  if not is_legal(intervals, times) { return none }
+  if times.size > intervals.size { return score(intervals, times, phrase_length) }
+  planned = intervals[..times.size].sum(interval => interval.length)
+  reach = if times.size == intervals.size { 0 } else { 10 }
+  var best: (Int, Int)? = none
+  for seconds in -reach..=reach {
+    found = best_score(intervals, times + [planned + 1000 * seconds], phrase_length) else continue
+    best = max(best else found, found)
+  }
+
+  best
+}
+
+test "lands as many sprints and cues on phrases as trying every beat does" {
+  set_time_limit(120s)
+  var rng = random.new(u64(each(0..1000)))
+  kinds: List<Kind> = [:sprint, :sprint, :recovery, :recovery, :climb, :warmup]
+  intervals = List.filled_by(5, _ => {
+    length = 1000 * (10 + rng.below(50))
+    minimum = if rng.below(3) == 0 { length - 1000 * rng.below(5) } else { none }
+    Interval { kind: kinds[rng.below(kinds.size)], length, minimum }
+  })
+
+  phrase = 8 + rng.below(20)
+  music = Music([Song { title: "", length: 600_000, tempo: 60_000, phrase }])
+  starts = plan(intervals, music, usual).map(slot => slot.start.time)
+  expect score(intervals, starts, 1000 * phrase) == best_score(intervals, [0], 1000 * phrase)
 }

@@ -1,14 +1,17 @@
 // Chooses times for the pending cues. It only proposes them: the schedule decides what's legal.
-import ./music { Landing, Music }
-import ./schedule { Limits, Position, Schedule, Slot }
+import ./music { Beat, Landing, Music }
+import ./schedule { Position, Schedule }
 import ./workout { Interval }
 
 // Costs compare field by field, so one more sprint on a phrase outweighs everything below it.
-data Cost { misses: Misses = Misses {}, strain: Int = 0 }
-data Misses { sprints: Int = 0, phrases: Int = 0, beats: Int = 0 }
+data Cost {
+  missed_sprints: Int = 0,
+  missed_phrases: Int = 0,
+  missed_beats: Int = 0,
+  strain: Int = 0,
+}
 
 Cost is Ordered
-Misses is Ordered
 
 // One way to end the first few pending intervals.
 type Route { times: List<Int>, end: Position, cost: Cost }
@@ -17,48 +20,52 @@ type Route { times: List<Int>, end: Position, cost: Cost }
 // every beat is tried up to 180 bpm.
 const phrases_tried = 16
 const beats_tried = 64
-const routes_kept = 400
+const routes_kept = 10_000
 
-// Returns an end for each pending interval, which is never worse than the one that it has now.
+// Returns an end for each pending interval. They stay as they are unless it finds a cheaper route.
 pub fn best_times(schedule: Schedule, music: Music) -> List<Int> {
   start = Route { times: [], end: schedule.settled, cost: Cost {} }
-  var routes: List<Route> = [start], current = start
+  var current = start
   for i, slot in schedule.pending {
     next = schedule.pending.get(i + 1)?.interval
     landing = music.landing_at(slot.end.time)
     current = current.extended(slot.end, current.cost_to(slot.end, slot.interval, next, landing))
-    routes = advance(routes, slot, next, schedule.limits, music)
-
-    // Pruning could otherwise drop every route that can still end on plan.
-    routes.push(current)
   }
 
-  best = routes.min_by(route => route.cost) else panic("the current route is always kept")
-  best.times
+  var routes: List<Route> = [start]
+  for i in 0..schedule.pending.size { routes = advance(routes, schedule, i, music, current.cost) }
+  (routes.first() else current).times
 }
 
-// Extends the routes by one interval, and returns the most promising.
+// Extends the routes by the pending interval at `index`, and returns the cheapest first. A cost
+// only grows, so a route is dropped as soon as it reaches `cost_to_beat`.
 fn advance(
   routes: [Route],
-  slot: Slot,
-  next: Interval?,
-  limits: Limits,
+  schedule: Schedule,
+  index: Int,
   music: Music,
+  cost_to_beat: Cost,
 ) -> List<Route> {
-  planned = slot.end.planned
-  beats = nearby_beats(music, planned, limits.shift)
+  interval = schedule.pending[index].interval
+  next = schedule.pending.get(index + 1)?.interval
+  planned = schedule.pending[index].end.planned
+  beats = nearby_beats(music, planned, schedule.limits.shift)
 
-  // Of the routes that reach one time with the same misses, only the least strained goes on. The
-  // others stay apart, since a cue that gives up its phrase may let a later sprint reach one.
-  var best = Map<(Int, Misses), Route>()
+  // Routes that reach one time with the same debts, to the second, have nearly the same choices
+  // ahead of them, so only the cheapest goes on.
+  var best = Map<(Int, Int, Int), Route>()
   for route in routes {
-    // The class may end after the last interval that's been read, so that one ends on plan.
-    times = if next is none { [planned] } else { beats + free_times(route.end, slot.interval) }
-    for time in times {
-      end = route.end.after(slot.interval, time, limits) else continue
-      cost = route.cost_to(end, slot.interval, next, music.landing_at(time))
-      if best.get((time, cost.misses)) is some(rival) and rival.cost <= cost { continue }
-      best[(time, cost.misses)] = route.extended(end, cost)
+    free =
+      free_times(route.end, interval).map(time => Beat { time, landing: music.landing_at(time) })
+    for choice in beats + free {
+      // The class may end after the last interval that's been read, so that one ends on plan.
+      if next is none and choice.time != planned { continue }
+      end = route.end.after(interval, choice.time, schedule.limits) else continue
+      cost = route.cost_to(end, interval, next, choice.landing)
+      if cost >= cost_to_beat { continue }
+      state = (end.time, end.effort_gain.floor_div(1000), end.recovery_gain.floor_div(1000))
+      if best.get(state) is some(rival) and rival.cost <= cost { continue }
+      best[state] = route.extended(end, cost)
     }
   }
 
@@ -68,12 +75,12 @@ fn advance(
   kept
 }
 
-fn nearby_beats(music: Music, planned: Int, shift: Int) -> List<Int> {
+fn nearby_beats(music: Music, planned: Int, shift: Int) -> List<Beat> {
   var beats = music.beats_between(planned - shift, planned + shift)
   beats.sort_by_int(beat => (beat.time - planned).abs())
   phrases = beats.filter(beat => beat.landing == :phrase)
   others = beats.filter(beat => beat.landing != :phrase)
-  (phrases.first_items(phrases_tried) + others.first_items(beats_tried)).map(beat => beat.time)
+  phrases.first_items(phrases_tried) + others.first_items(beats_tried)
 }
 
 // The ends that are worth trying where no beat will do: on plan, after the planned length, and
@@ -99,9 +106,9 @@ fn Route.cost_to(
 ) -> Cost {
   var cost = @cost
   if next is some(cued) and landing != :phrase {
-    cost.misses.phrases += 1
-    if cued.kind == :sprint { cost.misses.sprints += 1 }
-    if landing == :off_beat { cost.misses.beats += 1 }
+    cost.missed_phrases += 1
+    if cued.kind == :sprint { cost.missed_sprints += 1 }
+    if landing == :off_beat { cost.missed_beats += 1 }
   }
 
   // A debt is charged again at every cue until it's repaid, and weighs more than the move that
