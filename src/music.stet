@@ -53,3 +53,24 @@ pub fn Music.beats_between(self, from: Int, to: Int) -> List<Beat> {
 pub fn Music.landing_at(self, time: Int) -> Landing {
   @beats_between(time, time).first()?.landing else :off_beat
 }
+
+// From `start` on, riders follow this song, or none once the playlist has ended.
+pub data Passage { start: Int, song: Song? }
+
+// Returns what's playing at `from`, and then each change before `to`.
+pub fn Music.passages(self, from: Int, to: Int) -> List<Passage> {
+  require from >= 0
+
+  if from >= @end { return [Passage { start: from, song: none }] }
+
+  // The first song also leads through its own intro.
+  leading = @tracks[1..].partition_point(track => track.first_beat <= from)
+  var passages: List<Passage> = [Passage { start: from, song: @tracks[leading].song }]
+  for track in @tracks[leading + 1..] {
+    if track.first_beat >= to { break }
+    passages.push(Passage { start: track.first_beat, song: track.song })
+  }
+
+  if @end < to { passages.push(Passage { start: @end, song: none }) }
+  passages
+}

@@ -31,6 +31,24 @@ test "rounding doesn't build up through a long mix" {
   expect phrase_starts(music) == List.filled_by(120, minute => minute * 60_000)
 }
 
+fn titles(music: Music, from: Int, to: Int) -> Text {
+  music.passages(from, to)
+    .map(passage => "{passage.start} {passage.song?.title else "-"}")
+    .join(", ")
+}
+
+test "lists the songs that lead during an interval" {
+  music = Music([
+    Song { title: "a", length: 5000, tempo: 120_000, overlap: 1000, intro: 200 },
+    Song { title: "b", length: 5000, tempo: 120_000, intro: 500 },
+  ])
+
+  expect titles(music, 0, 4500) == "0 a"
+  expect titles(music, 4500, 9000) == "4500 b"
+  expect titles(music, 4499, 9001) == "4499 a, 4500 b, 9000 -"
+  expect titles(music, 9000, 9500) == "9000 -"
+}
+
 type Brief = Int where 0 <= it <= 4000
 data Sample { body: Brief, intro: Brief, overlap: Brief, tempo: playlist.Tempo, extra_beats: u8 }
 
