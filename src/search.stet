@@ -49,15 +49,19 @@ fn advance(
   interval = schedule.pending[index].interval
   next = schedule.pending.get(index + 1)?.interval
   planned = schedule.pending[index].end.planned
-  beats = nearby_beats(music, planned, schedule.limits.shift)
+  var choices = nearby_beats(music, planned, schedule.limits.shift)
+  beat_count = choices.size
 
   // Routes that reach one time with the same debts, to the second, have nearly the same choices
   // ahead of them, so only the cheapest goes on.
   var best = Map<(Int, Int, Int), Route>()
   for route in routes {
-    free =
-      free_times(route.end, interval).map(time => Beat { time, landing: music.landing_at(time) })
-    for choice in beats + free {
+    choices.truncate(beat_count)
+    for time in free_times(route.end, interval) {
+      choices.push(Beat { time, landing: music.landing_at(time) })
+    }
+
+    for choice in choices {
       // The class may end after the last interval that's been read, so that one ends on plan.
       if next is none and choice.time != planned { continue }
       end = route.end.after(interval, choice.time, schedule.limits) else continue
@@ -119,6 +123,6 @@ fn Route.cost_to(
   cost
 }
 
-fn Route.extended(self, end: Position, cost: Cost) -> Route {
+fn Route.extended(take self, end: Position, cost: Cost) -> Route {
   Route { times: @times + [end.time], end, cost }
 }
