@@ -43,3 +43,15 @@ pub fn format_change(change: Int) -> Text {
   sign = if change < 0 { "-" } else { "+" }
   "{sign}{change.abs() / 1000}.{(change.abs() % 1000).zero_pad(3)}"
 }
+
+// A time on the command line, which is written as it is in the files.
+pub data Seconds { millis: Millis }
+
+pub Seconds is Shown {
+  fn text(self) -> Text { format(@millis) }
+}
+
+pub Seconds is FromText {
+  misfit = "must be seconds, such as 7.5, and at most 24 hours"
+  fn read(text: Str) -> Seconds? { Seconds { millis: try parse(text) } }
+}

@@ -1,0 +1,136 @@
+// The cue sheet, which is written an interval at a time and ends with the totals.
+import printf
+import ./cadence
+import ./clock
+import ./music { Landing, Music, Passage }
+import ./schedule { Slot }
+import ./workout { Interval }
+
+data Total { planned: Int = 0, actual: Int = 0 }
+data Hits { on_phrase: Int = 0, cues: Int = 0 }
+
+pub type Sheet {
+  class: Total,
+  effort: Total,
+  recovery: Total,
+  cues: Hits,
+  sprints: Hits,
+  has_rpm_out_of_range: Bool,
+}
+
+pub fn Sheet.new() -> Sheet {
+  Sheet {
+    class: Total {},
+    effort: Total {},
+    recovery: Total {},
+    cues: Hits {},
+    sprints: Hits {},
+    has_rpm_out_of_range: false,
+  }
+}
+
+pub fn Sheet.is_empty(self) -> Bool { @cues.cues == 0 }
+
+table landing_name(landing: Landing) -> Str {
+  :phrase   => "phrase"
+  :beat     => "beat"
+  :off_beat => "-"
+}
+
+// Returns the interval's row, and one more for each change of song inside it. The first interval
+// also brings the heading.
+pub fn Sheet.add(edit self, slot: Slot, music: Music) -> Text {
+  var text = ""
+  if @is_empty() {
+    text += row(timing("START", "LENGTH", "MOVED", "CHANGE", "ON"), "RPM", "CUE", "")
+  }
+
+  landing = music.landing_at(slot.start.time)
+  @count(slot, landing)
+  for i, passage in music.passages(slot.start.time, slot.end.time) {
+    start = clock.format(passage.start)
+    speed = @speed(slot.interval, passage)
+    song = "[{passage.song?.title else "no music"}]"
+    if i > 0 {
+      text += row(timing(start, "", "", "", ""), speed, "", song)
+      continue
+    }
+
+    length = clock.format(slot.length())
+    moved = clock.format_change(slot.start.shift())
+    change = clock.format_change(slot.length() - slot.interval.length)
+    times = timing(start, length, moved, change, landing_name(landing))
+    text += row(times, speed, slot.interval.kind.name, "{slot.interval.label} {song}".trim_start())
+  }
+
+  text
+}
+
+// The columns have fixed widths, since a row is printed before the later ones are known.
+fn timing(start: Str, length: Str, moved: Str, change: Str, landing: Str) -> Text {
+  "{start.pad_start(9)} {length.pad_start(10)} {moved.pad_start(8)} {change.pad_start(8)}  {landing.pad_end(6)}"
+}
+
+fn row(times: Str, speed: Str, kind: Str, words: Str) -> Text {
+  line = "{times}  {speed.pad_end(9)}  {kind.pad_end(8)}  {printf.replace_control_chars(words)}"
+  "{line.trim_end()}\n"
+}
+
+fn Sheet.speed(edit self, interval: Interval, passage: Passage) -> Text {
+  song = passage.song else return "  -"
+  suggested = cadence.suggest(song.tempo, cadence.range_for(interval))
+  if not suggested.is_in_range { @has_rpm_out_of_range = true }
+  rpm = "{suggested.rpm}".pad_start(3)
+  pace = if suggested.pace == :beat { "beat" } else { "half" }
+  "{rpm} {pace}{if suggested.is_in_range { "" } else { "!" }}"
+}
+
+fn Sheet.count(edit self, slot: Slot, landing: Landing) {
+  @class.add(slot)
+  match slot.interval.kind.load {
+    :effort => @effort.add(slot)
+    :recovery => @recovery.add(slot)
+    :easy => {}
+  }
+
+  @cues.add(landing)
+  if slot.interval.kind == :sprint { @sprints.add(landing) }
+}
+
+fn Total.add(edit self, slot: Slot) {
+  @planned += slot.interval.length
+  @actual += slot.length()
+}
+
+fn Hits.add(edit self, landing: Landing) {
+  @cues += 1
+  if landing == :phrase { @on_phrase += 1 }
+}
+
+fn Total.describe(self) -> Text {
+  gain = @actual - @planned
+  difference = if gain == 0 { "as planned" } else { "{clock.format_change(gain)} s from the plan" }
+  "{clock.format(@actual).pad_start(9)}, {difference}"
+}
+
+fn Hits.describe(self) -> Text { "{@on_phrase} of {@cues} start on a phrase" }
+
+pub fn Sheet.summary(self, music: Music) -> Text {
+  var lines: List<Text> = [
+    "Class     {@class.describe()}",
+    "Effort    {@effort.describe()}",
+    "Recovery  {@recovery.describe()}",
+    "Sprints   {@sprints.describe()}",
+    "All cues  {@cues.describe()}",
+  ]
+
+  if music.end < @class.actual {
+    lines.push("The playlist ends {clock.format(@class.actual - music.end)} before the class does.")
+  }
+
+  if @has_rpm_out_of_range {
+    lines.push("A ! means that neither the beat nor half of it is in the interval's rpm range.")
+  }
+
+  "\n{lines.join("\n")}\n"
+}
