@@ -16,3 +16,24 @@
 5. Borrowed seconds don't pile up: after every interval, the total effort so far and the total
    recovery so far are each within the allowed drift of my plan.
 6. A suggested pedaling speed is the song's beat or half of it.
+
+## Other rules
+- Within the limits, the search wants first the most sprints on phrase starts, then the most cues of
+  any kind on them, then the most on beats, and then the smallest debts, changes and moves. So a debt
+  may be left unpaid at the end of the class, within the allowed drift.
+- The first cue stays at 0:00, even if the first song has an intro.
+- A cue moves only if the intervals in the lookahead can get back on plan, since the class may end
+  at any line.
+- The search tries a cue's 16 nearest phrase starts and 64 nearest other beats, and keeps 10,000
+  partial plans, so a very large shift doesn't reach further than those.
+- A recovery, a warm-up or a cool-down may grow by more than the flex.
+- The last song's overlap doesn't shorten it. A song can't be shorter than the overlap before it,
+  and its own intro and overlap have to leave some of it.
+- A playlist that's shorter than the class isn't an error. The later cues have no beat and no speed,
+  and the totals say how much music is missing. Music after the end of the class is ignored.
+- If both speeds are in range, or equally far outside it, the slower one is suggested.
+- An unknown column is an error. So is a word with `=` that isn't a setting, even in a label.
+- An empty workout is an error, and so is a minimum that's longer than its interval.
+- A mistake in the workout stops the run. Rows that were already printed stay, with no totals.
+- A time is at most 24 hours, to the millisecond. A tempo is 20 to 400 bpm, a phrase is 1 to 9,999
+  beats, an rpm is 1 to 999, and the lookahead is 1 to 16 cues.
