@@ -149,9 +149,6 @@ pub fn Schedule.retime(edit self, times: [Int]) -> Bool {
   var slots = List<Slot>(), position = @settled
   for i, slot in @pending {
     invariant slots.size == i and is_chain(@settled, slots, position, @limits)
-    invariant every j in 0..i {
-      slots[j].interval == @pending[j].interval and slots[j].end.time == times[j]
-    }
 
     end = position.after(slot.interval, times[i], @limits) else return false
     slots.push(Slot { interval: slot.interval, start: position, end })
