@@ -51,6 +51,173 @@ test "prints the sheet for a workout in a file or on standard input" with scenar
   })
 }
 
+// Expects the whole sheet for these rows of a playlist, and a workout.
+fn expect_sheet(rows: Str, workout: Str, options: Str, sheet: Str) {
+  with_tool(() => {
+    write_file("songs", "title,length,bpm,overlap,phrase,intro\n{rows}")
+    expect run_command("songs {options}", input: workout) == CommandResult { stdout: sheet }
+  })
+}
+
+test "a cue in a long intro takes the next song and its speed, with no second row" with scenarios {
+  rows = "Garoa,3:00,100,0,32,0\nSé,3:00,120,0,32,26"
+  expect_sheet(
+    rows,
+    "flat 3:12\nsprint 0:30\ncooldown 2:00",
+    "",
+    """
+          START     LENGTH    MOVED   CHANGE  ON      RPM        CUE
+       0:00.000   3:12.000        0        0  phrase  100 beat   flat      [Garoa]
+       3:12.000   0:30.000        0        0  -       120 beat   sprint    [Sé]
+       3:42.000   2:00.000        0        0  phrase   60 half   cooldown  [Sé]
+
+      Class      5:42.000, as planned
+      Effort     3:42.000, as planned
+      Recovery   0:00.000, as planned
+      Sprints   0 of 1 start on a phrase
+      All cues  2 of 3 start on a phrase
+
+      """,
+  )
+}
+
+test "a song has ended from the millisecond that its length runs out" with scenarios {
+  rows = "Garoa,3:00,100,0,32,0\nSé,3:00,120,0,32,26"
+  expect_sheet(
+    rows,
+    "flat 3:00\nsprint 0:42\ncooldown 2:00",
+    "--max-shift 0",
+    """
+          START     LENGTH    MOVED   CHANGE  ON      RPM        CUE
+       0:00.000   3:00.000        0        0  phrase  100 beat   flat      [Garoa]
+       3:00.000   0:42.000        0        0  -       120 beat   sprint    [Sé]
+       3:42.000   2:00.000        0        0  phrase   60 half   cooldown  [Sé]
+
+      Class      5:42.000, as planned
+      Effort     3:42.000, as planned
+      Recovery   0:00.000, as planned
+      Sprints   0 of 1 start on a phrase
+      All cues  2 of 3 start on a phrase
+
+      """,
+  )
+}
+
+test "a cue in a song's last millisecond keeps it until the next song's first beat" with scenarios {
+  rows = "Garoa,3:00,100,0,32,0\nSé,3:00,120,0,32,26"
+  expect_sheet(
+    rows,
+    "flat 2:59.999\nsprint 0:42.001\ncooldown 2:00",
+    "--max-shift 0",
+    """
+          START     LENGTH    MOVED   CHANGE  ON      RPM        CUE
+       0:00.000   2:59.999        0        0  phrase  100 beat   flat      [Garoa]
+       2:59.999   0:42.001        0        0  -       100 beat   sprint    [Garoa]
+       3:26.000                                       120 beat             [Sé]
+       3:42.000   2:00.000        0        0  phrase   60 half   cooldown  [Sé]
+
+      Class      5:42.000, as planned
+      Effort     3:42.000, as planned
+      Recovery   0:00.000, as planned
+      Sprints   0 of 1 start on a phrase
+      All cues  2 of 3 start on a phrase
+
+      """,
+  )
+}
+
+test "a song leads through an overlap while it still plays, and no longer" with scenarios {
+  rows = "Garoa,3:00,100,6,32,0\nSé,3:00,120,0,32,20"
+  expect_sheet(
+    rows,
+    "flat 2:56\nsprint 0:08\nrecovery 0:10\nsprint 0:32",
+    "--max-shift 0",
+    """
+          START     LENGTH    MOVED   CHANGE  ON      RPM        CUE
+       0:00.000   2:56.000        0        0  phrase  100 beat   flat      [Garoa]
+       2:56.000   0:08.000        0        0  -       100 beat   sprint    [Garoa]
+       3:04.000   0:10.000        0        0  -        60 half   recovery  [Sé]
+       3:14.000   0:32.000        0        0  phrase  120 beat   sprint    [Sé]
+
+      Class      3:46.000, as planned
+      Effort     3:36.000, as planned
+      Recovery   0:10.000, as planned
+      Sprints   1 of 2 start on a phrase
+      All cues  2 of 4 start on a phrase
+
+      """,
+  )
+}
+
+test "an interval that began under the old song shows the new one at its first beat"
+    with scenarios {
+  rows = "Garoa,3:00,100,0,32,0\nSé,3:00,120,0,32,26"
+  expect_sheet(
+    rows,
+    "warmup 1:00\nclimb 3:00 rpm=50-70",
+    "--max-shift 0",
+    """
+          START     LENGTH    MOVED   CHANGE  ON      RPM        CUE
+       0:00.000   1:00.000        0        0  phrase  100 beat   warmup    [Garoa]
+       1:00.000   3:00.000        0        0  beat     50 half   climb     [Garoa]
+       3:26.000                                        60 half             [Sé]
+
+      Class      4:00.000, as planned
+      Effort     3:00.000, as planned
+      Recovery   0:00.000, as planned
+      Sprints   0 of 0 start on a phrase
+      All cues  1 of 2 start on a phrase
+
+      """,
+  )
+}
+
+test "a song that has ended brings no ! to the sheet" with scenarios {
+  rows = "Garoa,3:00,140,0,32,0\nSé,3:00,120,0,32,26"
+  expect_sheet(
+    rows,
+    "climb 3:12\nsprint 0:30",
+    "",
+    """
+          START     LENGTH    MOVED   CHANGE  ON      RPM        CUE
+       0:00.000   3:12.000        0        0  phrase   70 half   climb     [Garoa]
+       3:12.000   0:30.000        0        0  -       120 beat   sprint    [Sé]
+
+      Class      3:42.000, as planned
+      Effort     3:42.000, as planned
+      Recovery   0:00.000, as planned
+      Sprints   0 of 1 start on a phrase
+      All cues  1 of 2 start on a phrase
+
+      """,
+  )
+}
+
+test "a cue in an intro gets that song's !, and a row for each later change" with scenarios {
+  rows = "Garoa,1:00,120,0,32,0\nSé,1:00,96,0,32,30\nLuz,0:40,140,0,32,10"
+  expect_sheet(
+    rows,
+    "climb 1:15\nclimb 1:35",
+    "",
+    """
+          START     LENGTH    MOVED   CHANGE  ON      RPM        CUE
+       0:00.000   1:15.000        0        0  phrase   60 half   climb     [Garoa]
+       1:15.000   1:35.000        0        0  -        48 half!  climb     [Sé]
+       2:10.000                                        70 half             [Luz]
+       2:40.000                                         -                  [no music]
+
+      Class      2:50.000, as planned
+      Effort     2:50.000, as planned
+      Recovery   0:00.000, as planned
+      Sprints   0 of 0 start on a phrase
+      All cues  1 of 2 start on a phrase
+      The playlist ends 0:10.000 before the class does.
+      A ! means that neither the beat nor half of it is in the interval's rpm range.
+
+      """,
+  )
+}
+
 // Returns when the sprint starts and how long it lasts.
 fn sprint(options: Str) -> Text {
   sheet = run_command("songs class {options}").stdout
