@@ -9,9 +9,26 @@ pub data Beat { time: Int, landing: Landing }
 // that comes sooner. So only one song leads at a time, even in an overlap.
 type Track { song: Song, first_beat: Int, end: Int }
 
+// When the song can be heard, which includes its intro and its overlap.
+spec fn Track.starts_playing(self) -> Int { @first_beat - @song.intro }
+spec fn Track.stops_playing(self) -> Int { @starts_playing() + @song.length }
+spec fn Track.is_playing(self, time: Int) -> Bool { @starts_playing() <= time < @stops_playing() }
+
+// The next song starts when the overlap does, and this one's beats stop by the next one's first.
+spec fn Track.hands_over_to(self, next: Track) -> Bool {
+  next.starts_playing() == @stops_playing() - @song.overlap
+    and @end == min(@stops_playing(), next.first_beat)
+}
+
 pub type Music { tracks: List<Track>, pub readonly end: Int }
+  claim if @tracks.first() is some(first) { first.starts_playing() == 0 } else { @end == 0 }
+  claim every i in 1..@tracks.size { @tracks[i - 1].hands_over_to(@tracks[i]) }
+  claim if @tracks.last() is some(last) { last.end == @end and @end == last.stops_playing() }
 
 pub fn Music.new(songs: [Song]) -> Music {
+  claim result.tracks.size == songs.size
+  claim every i, track in result.tracks { track.song == songs[i] }
+
   var tracks = List<Track>(), start = 0, end = 0
   for i, song in songs {
     end = start + song.length
@@ -60,6 +77,16 @@ pub data Passage { start: Int, song: Song? }
 // Returns what's playing at `from`, and then each change before `to`.
 pub fn Music.passages(self, from: Int, to: Int) -> List<Passage> {
   require from >= 0
+
+  claim result.first()?.start == from
+
+  // Riders never follow a song that has ended or hasn't begun, or go without while there's music.
+  claim every passage in result {
+    match passage.song {
+      some(song) => any track in @tracks { track.song == song and track.is_playing(passage.start) }
+      none => passage.start >= @end
+    }
+  }
 
   if from >= @end { return [Passage { start: from, song: none }] }
 
