@@ -74,7 +74,8 @@ pub fn Music.landing_at(self, time: Int) -> Landing {
 // From `start` on, riders follow this song, or none once the playlist has ended.
 pub data Passage { start: Int, song: Song? }
 
-// Returns what's playing at `from`, and then each change before `to`.
+// Returns the song for a cue at `from`, and then each later one whose first beat is before `to`.
+// If the playlist ends before `to`, that comes last.
 pub fn Music.passages(self, from: Int, to: Int) -> List<Passage> {
   require from >= 0
 
@@ -90,8 +91,8 @@ pub fn Music.passages(self, from: Int, to: Int) -> List<Passage> {
 
   if from >= @end { return [Passage { start: from, song: none }] }
 
-  // The first song also leads through its own intro.
-  leading = @tracks[1..].partition_point(track => track.first_beat <= from)
+  // A song leads through its own intro too, once no earlier one is playing.
+  leading = @tracks.partition_point(track => track.end <= from)
   var passages: List<Passage> = [Passage { start: from, song: @tracks[leading].song }]
   for track in @tracks[leading + 1..] {
     if track.first_beat >= to { break }
