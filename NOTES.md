@@ -1,12 +1,7 @@
 # Notes
 
 ## Open questions
-- SPEC.md gives no number for the allowed shift, a recovery's minimum or "close to plan". I chose
-  10 seconds, three quarters of the planned length, and 10 seconds in total. Each can be set.
-- SPEC.md says that each cue moves to a phrase start, and also gives rules that can forbid every
-  nearby one. The rules win: such a cue goes on a plain beat if it can, and the sheet says so.
-- During an overlap two songs play at once. The new song leads from its first beat. Should the old
-  one lead until it has faded out?
+None.
 
 ## Rules that must always hold
 1. My cues come in the order that I wrote them, and none is lost.
@@ -16,8 +11,23 @@
 5. Borrowed seconds don't pile up: after every interval, the total effort so far and the total
    recovery so far are each within the allowed drift of my plan.
 6. A suggested pedaling speed is the song's beat or half of it.
+7. Every row names a song that's playing at that row's time, with that song's beat or half of it, or
+   says that there's no music once the playlist has ended.
 
 ## Other rules
+- The defaults are 10 seconds of shift, 10 seconds of drift, and a minimum of three quarters of the
+  planned length.
+- The timing rules win over a phrase start. If they forbid every nearby one, the cue goes on a plain
+  beat if it can, and the sheet says so.
+- In an overlap, the old song leads while it still plays, until the new song's first beat. The new
+  song leads from that beat.
+- A song has ended from the very millisecond that its length runs out. A cue that starts then or
+  later, and before the next song's first beat, names the next song and takes its speed. That song
+  gets no second row at its first beat, and later changes of song in the interval still get theirs.
+- An interval that began under the old song shows the new one at its first beat, which is when
+  riders change speed. If the interval ends by then, it has no such row.
+- An intro has no beats.
+- The `!`, and the line under the totals that explains it, follow the speeds that are printed.
 - Within the limits, the search wants first the most sprints on phrase starts, then the most cues of
   any kind on them, then the most on beats, and then the smallest debts, changes and moves. So a debt
   may be left unpaid at the end of the class, within the allowed drift.
