@@ -101,8 +101,13 @@ test "any class keeps every rule" (
   for slot in slots {
     expect slot.start.time == time and (time - planned).abs() <= shift
     length = slot.end.time - time
-    expect length >= (slot.interval.minimum else 1)
-    if slot.interval.kind is :flat | :climb | :sprint { effort += length - slot.interval.length }
+    usual_minimum = ((100 - flex) * slot.interval.length).ceil_div(100)
+    expect length > 0 and length >= (slot.interval.minimum else usual_minimum)
+    if slot.interval.kind is :flat | :climb | :sprint {
+      expect 100 * length <= (100 + flex) * slot.interval.length
+      effort += length - slot.interval.length
+    }
+
     if slot.interval.kind is :recovery { recovery += length - slot.interval.length }
     expect effort.abs() <= drift and recovery.abs() <= drift
     planned += slot.interval.length

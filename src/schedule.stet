@@ -4,7 +4,7 @@
 // every rule and end on plan, so the class may end at any line, and a choice that's been printed
 // can never leave a later interval without a legal place.
 import ./clock { Millis }
-import ./workout { Interval, Load }
+import ./workout { Interval, Kind, Load }
 
 pub type Percent = Int where 0 <= it <= 100
 
@@ -57,8 +57,18 @@ pub fn Position.after(self, interval: Interval, time: Int, limits: Limits) -> Po
 
 spec fn within(amount: Int, limit: Int) -> Bool { -limit <= amount <= limit }
 
+// The README's "Counts as" column. The claims don't read the code's table, so that a slip in it
+// can't change what they say.
+pub spec fn counts_as(kind: Kind) -> Load {
+  match kind {
+    :flat | :climb | :sprint => :effort
+    :recovery => :recovery
+    :warmup | :cooldown => :easy
+  }
+}
+
 spec fn gain_of(load: Load, interval: Interval, length: Int) -> Int {
-  if interval.kind.load == load { length - interval.length } else { 0 }
+  if counts_as(interval.kind) == load { length - interval.length } else { 0 }
 }
 
 spec fn is_fair_length(length: Int, interval: Interval, flex: Int) -> Bool {
@@ -67,7 +77,8 @@ spec fn is_fair_length(length: Int, interval: Interval, flex: Int) -> Bool {
     none => 100 * length >= (100 - flex) * interval.length
   }
 
-  short_enough = interval.kind.load != :effort or 100 * length <= (100 + flex) * interval.length
+  is_effort = counts_as(interval.kind) == :effort
+  short_enough = not is_effort or 100 * length <= (100 + flex) * interval.length
   length > 0 and long_enough and short_enough
 }
 

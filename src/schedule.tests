@@ -57,3 +57,25 @@ test "two cues can't share a moment, even with no other limit" {
   loose = Limits { shift: 60_000, drift: 60_000, flex: 100 }
   expect Position {}.after(Interval { kind: :sprint, length: 5000 }, 0, loose) is none
 }
+
+// Says whether an interval may start the class and last this long, with the usual flex.
+fn may_last(interval: Interval, length: Int) -> Bool {
+  Position {}.after(interval, length, usual) is not none
+}
+
+// A quarter of 20.003 seconds isn't a whole number of milliseconds.
+test "with no minimum, every kind may lose a quarter, and not a millisecond more" {
+  interval = Interval { kind: each(Kind.all), length: 20_003 }
+  expect may_last(interval, 15_003) and not may_last(interval, 15_002)
+}
+
+test "a minimum replaces the flex, even if it's lower" {
+  interval = Interval { kind: each(Kind.all), length: 8000, minimum: 3000 }
+  expect may_last(interval, 3000) and not may_last(interval, 2999)
+}
+
+test "only a warm-up, a recovery or a cool-down may grow beyond the flex" {
+  interval = Interval { kind: each(Kind.all), length: 20_003 }
+  expect may_last(interval, 25_003)
+  expect may_last(interval, 25_004) == (interval.kind is :warmup | :recovery | :cooldown)
+}
