@@ -4,7 +4,11 @@
 // every rule and end on plan, so the class may end at any line, and a choice that's been printed
 // can never leave a later interval without a legal place.
 import ./clock { Millis }
-import ./workout { Interval, Kind, Load }
+import ./rules {
+  actual_total, gain_of, intervals_of, is_fair_length, keeps_limits, planned_total, total_gain,
+  within,
+}
+import ./workout { Interval }
 
 pub type Percent = Int where 0 <= it <= 100
 
@@ -55,33 +59,6 @@ pub fn Position.after(self, interval: Interval, time: Int, limits: Limits) -> Po
   end
 }
 
-spec fn within(amount: Int, limit: Int) -> Bool { -limit <= amount <= limit }
-
-// The README's "Counts as" column. The claims don't read the code's table, so that a slip in it
-// can't change what they say.
-pub spec fn counts_as(kind: Kind) -> Load {
-  match kind {
-    :flat | :climb | :sprint => :effort
-    :recovery => :recovery
-    :warmup | :cooldown => :easy
-  }
-}
-
-spec fn gain_of(load: Load, interval: Interval, length: Int) -> Int {
-  if counts_as(interval.kind) == load { length - interval.length } else { 0 }
-}
-
-spec fn is_fair_length(length: Int, interval: Interval, flex: Int) -> Bool {
-  long_enough = match interval.minimum {
-    some(minimum) => length >= minimum
-    none => 100 * length >= (100 - flex) * interval.length
-  }
-
-  is_effort = counts_as(interval.kind) == :effort
-  short_enough = not is_effort or 100 * length <= (100 + flex) * interval.length
-  length > 0 and long_enough and short_enough
-}
-
 spec fn keeps_rules(start: Position, interval: Interval, end: Position, limits: Limits) -> Bool {
   length = end.time - start.time
   is_fair_length(length, interval, limits.flex)
@@ -91,13 +68,6 @@ spec fn keeps_rules(start: Position, interval: Interval, end: Position, limits: 
     and within(end.time - end.planned, limits.shift)
     and within(end.effort_gain, limits.drift)
     and within(end.recovery_gain, limits.drift)
-}
-
-spec fn planned_total(slots: [Slot]) -> Int { slots.sum(slot => slot.interval.length) }
-spec fn actual_total(slots: [Slot]) -> Int { slots.sum(slot => slot.end.time - slot.start.time) }
-
-spec fn total_gain(load: Load, slots: [Slot]) -> Int {
-  slots.sum(slot => gain_of(load, slot.interval, slot.end.time - slot.start.time))
 }
 
 spec fn is_chain(start: Position, slots: [Slot], end: Position, limits: Limits) -> Bool {
@@ -117,7 +87,7 @@ pub type Schedule {
   pub readonly end: Position,
   pub readonly pending: List<Slot>,
   // Every slot that `settle` has returned.
-  history: ProofOnly<List<Slot>>,
+  pub readonly history: ProofOnly<List<Slot>>,
 }
   claim is_chain(@settled, @pending, @end, @limits)
   claim within(@settled.time - @settled.planned, @limits.shift) and @end.time == @end.planned
@@ -125,6 +95,12 @@ pub type Schedule {
   claim @settled.planned == planned_total(@history) and @settled.time == actual_total(@history)
   claim @settled.effort_gain == total_gain(:effort, @history)
   claim @settled.recovery_gain == total_gain(:recovery, @history)
+  claim keeps_limits(@history, @limits)
+
+// Every interval that's been added, whether it's settled or pending.
+pub spec fn Schedule.intervals(self) -> [Interval] {
+  intervals_of(@history) + intervals_of(@pending)
+}
 
 pub fn Schedule.new(limits: Limits) -> Schedule {
   claim result.limits == limits and result.pending.is_empty() and result.history.is_empty()

@@ -1,3 +1,5 @@
+import ./workout { Kind }
+
 const usual = Limits { shift: 10_000, drift: 6000, flex: 25 }
 
 // Its cues are planned for 0:00, 1:00, 1:20 and 1:40, and it ends at 2:40.
