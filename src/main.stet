@@ -10,9 +10,10 @@ import ./clock { Seconds }
 import ./music { Music }
 import ./planner { Lookahead, Planner }
 import ./playlist
+import ./rules { is_whole_class, keeps_limits, intervals_of }
 import ./schedule { Limits, Percent }
 import ./sheet { Sheet }
-import ./workout
+import ./workout { Interval }
 
 // Moves a cycling class's cues onto the phrases of its playlist.
 data Options {
@@ -62,7 +63,39 @@ fn print(text: Str) {
   }
 }
 
+// The limits as the user gave them.
+spec fn Options.limits(self) -> Limits {
+  Limits { shift: @max_shift.millis, drift: @max_drift.millis, flex: @flex }
+}
+
+spec fn intervals_read() -> [Interval] {
+  workout.parse_line.calls.filter_map(call => call.result else none)
+}
+
+spec fn rows_made() -> [u8] {
+  Sheet.add.calls.flat_map(call => (call.result else "").bytes)
+}
+
 fn run(options: Options) {
+  // Each row keeps the user's limits, even if a mistake in a later line stops the run.
+  claim before Sheet.add(sheet, slot, _) {
+    sheet.slots.size == Sheet.add.calls.size
+      and keeps_limits(sheet.slots + [slot], options.limits())
+  }
+
+  // The totals come only after the last line, when the sheet has the whole class.
+  claim before Sheet.summary(sheet, _) {
+    last io.Reader.read_line returned none
+      and workout.parse_line.calls.size == io.Reader.read_line.calls.size - 1
+      and workout.parse_line never failed
+      and is_whole_class(sheet.slots, intervals_read(), options.limits())
+  }
+
+  // It prints every row, once and in order, and then the totals.
+  claim if succeeds {
+    any Sheet.summary(_, _) returned totals { io.printed() == rows_made() + totals.bytes }
+  }
+
   music = read_music(options.playlist)
   limits = Limits {
     shift: options.max_shift.millis,
@@ -73,7 +106,13 @@ fn run(options: Options) {
   file = options.workout?.file()
   source = file?.text() else "standard input"
   var planner = Planner(limits, options.lookahead), sheet = Sheet(), line_number = 0
-  io.reader_or_stdin(file?.path()).each_line(line => {
+  var input = io.reader_or_stdin(file?.path())
+  while input.read_line() is some(line) {
+    invariant planner.limits() == options.limits() and planner.given() == sheet.slots
+    invariant planner.taken() == intervals_read() and workout.parse_line never failed
+    invariant workout.parse_line.calls.size == io.Reader.read_line.calls.size
+    invariant sheet.slots.size == Sheet.add.calls.size and io.printed() == rows_made()
+
     line_number += 1
     interval = workout.parse_line(line) catch mistake {
       fail bad_input(source, "line {line_number}: {mistake.message}")
@@ -82,14 +121,26 @@ fn run(options: Options) {
     if interval is some(next) and planner.add(next, music) is some(slot) {
       print(sheet.add(slot, music))
     }
-  })
+  }
 
-  for slot in planner.finish(music) { print(sheet.add(slot, music)) }
+  rest = planner.finish(music)
+  for i, slot in rest {
+    invariant sheet.slots + rest[i..] == planner.given()
+    invariant sheet.slots.size == Sheet.add.calls.size and io.printed() == rows_made()
+
+    print(sheet.add(slot, music))
+  }
+
   if sheet.is_empty() { fail bad_input(source, "there are no intervals") }
   print(sheet.summary(music))
 }
 
 fn main() -> u8 {
+  claim before run(options) { cli.read<Options> returned options }
+
+  // Apart from --help, an exit code of 0 means that the sheet is whole.
+  claim if result == 0 { run returned _ or cli.read<Options> failed _ }
+
   options = cli.read<Options>("cuesnap") catch e { return cli.report(e) }
   run(options) catch e {
     return match e {

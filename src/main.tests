@@ -51,6 +51,13 @@ test "prints the sheet for a workout in a file or on standard input" with scenar
   })
 }
 
+test "reads a workout that was saved on Windows" with scenarios {
+  with_tool(() => {
+    write_file("class", "\u{feff}" + class.replace("\n", "\r\n") + each("", "\r\n"))
+    expect run_command("songs class") == CommandResult { stdout: expected_sheet }
+  })
+}
+
 // Expects the whole sheet for these rows of a playlist, and a workout.
 fn expect_sheet(rows: Str, workout: Str, options: Str, sheet: Str) {
   with_tool(() => {

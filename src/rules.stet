@@ -10,9 +10,7 @@ pub spec fn is_whole_class(slots: [Slot], intervals: [Interval], limits: Limits)
 }
 
 pub spec fn keeps_limits(slots: [Slot], limits: Limits) -> Bool {
-  last = slots.last() else return true
-  earlier = slots[..slots.size - 1]
-  keeps_limits(earlier, limits) and may_follow(earlier, last, limits)
+  every i, slot in slots { may_follow(slots[..i], slot, limits) }
 }
 
 // The slot starts where the earlier ones end, and near where the workout put it. It has a fair

@@ -16,9 +16,13 @@ pub type Sheet {
   cues: Hits,
   sprints: Hits,
   has_rpm_out_of_range: Bool,
+  // Every slot that's been added.
+  pub readonly slots: ProofOnly<List<Slot>>,
 }
 
 pub fn Sheet.new() -> Sheet {
+  claim result.slots.is_empty()
+
   Sheet {
     class: Total {},
     effort: Total {},
@@ -26,6 +30,7 @@ pub fn Sheet.new() -> Sheet {
     cues: Hits {},
     sprints: Hits {},
     has_rpm_out_of_range: false,
+    slots: proof_only([]),
   }
 }
 
@@ -40,6 +45,8 @@ table landing_name(landing: Landing) -> Str {
 // Returns the interval's row, and one more for each change of song inside it. The first interval
 // also brings the heading.
 pub fn Sheet.add(edit self, slot: Slot, music: Music) -> Text {
+  claim @slots == old @slots + [slot]
+
   var text = ""
   if @is_empty() {
     text += row(timing("START", "LENGTH", "MOVED", "CHANGE", "ON"), "RPM", "CUE", "")
@@ -86,6 +93,7 @@ fn Sheet.speed(edit self, interval: Interval, passage: Passage) -> Text {
 }
 
 fn Sheet.count(edit self, slot: Slot, landing: Landing) {
+  @slots = proof_only(@slots + [slot])
   @class.add(slot)
   match slot.interval.kind.load {
     :effort => @effort.add(slot)
