@@ -71,6 +71,14 @@ pub fn Music.landing_at(self, time: Int) -> Landing {
   @beats_between(time, time).first()?.landing else :off_beat
 }
 
+// Says whether the song can be heard at that time, or for none, whether the playlist has ended.
+pub spec fn Music.plays(self, heard: Song?, time: Int) -> Bool {
+  match heard {
+    some(song) => any track in @tracks { track.song == song and track.is_playing(time) }
+    none => time >= @end
+  }
+}
+
 // From `start` on, riders follow this song, or none once the playlist has ended.
 pub data Passage { start: Int, song: Song? }
 
@@ -82,12 +90,7 @@ pub fn Music.passages(self, from: Int, to: Int) -> List<Passage> {
   claim result.first()?.start == from
 
   // Riders never follow a song that has ended or hasn't begun, or go without while there's music.
-  claim every passage in result {
-    match passage.song {
-      some(song) => any track in @tracks { track.song == song and track.is_playing(passage.start) }
-      none => passage.start >= @end
-    }
-  }
+  claim every passage in result { @plays(passage.song, passage.start) }
 
   if from >= @end { return [Passage { start: from, song: none }] }
 

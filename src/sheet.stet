@@ -1,10 +1,10 @@
 // The cue sheet, which is written an interval at a time and ends with the totals.
 import printf
-import ./cadence
+import ./cadence { Cadence, wanted_range }
 import ./clock
-import ./music { Landing, Music, Passage }
+import ./music { Landing, Music }
+import ./playlist { Song }
 import ./schedule { Slot }
-import ./workout { Interval }
 
 data Total { planned: Int = 0, actual: Int = 0 }
 data Hits { on_phrase: Int = 0, cues: Int = 0 }
@@ -42,6 +42,28 @@ table landing_name(landing: Landing) -> Str {
   :off_beat => "-"
 }
 
+// From `start` on, riders pedal to this song at this speed.
+data Stretch { start: Int, song: Song?, speed: Cadence? }
+
+spec fn Stretch.suits(self, slot: Slot, music: Music) -> Bool {
+  music.plays(@song, @start) and match @song {
+    some(song) => @speed is some(speed) and speed.suits(song.tempo, wanted_range(slot.interval))
+    none => @speed is none
+  }
+}
+
+fn stretches(slot: Slot, music: Music) -> List<Stretch> {
+  claim result.first()?.start == slot.start.time
+  claim every stretch in result { stretch.suits(slot, music) }
+
+  range = cadence.range_for(slot.interval)
+  music.passages(slot.start.time, slot.end.time).map(passage => Stretch {
+    start: passage.start,
+    song: passage.song,
+    speed: passage.song.map(song => cadence.suggest(song.tempo, range)),
+  })
+}
+
 // Returns the interval's row, and one more for each change of song inside it. The first interval
 // also brings the heading.
 pub fn Sheet.add(edit self, slot: Slot, music: Music) -> Text {
@@ -54,10 +76,11 @@ pub fn Sheet.add(edit self, slot: Slot, music: Music) -> Text {
 
   landing = music.landing_at(slot.start.time)
   @count(slot, landing)
-  for i, passage in music.passages(slot.start.time, slot.end.time) {
-    start = clock.format(passage.start)
-    speed = @speed(slot.interval, passage)
-    song = "[{passage.song?.title else "no music"}]"
+  for i, stretch in stretches(slot, music) {
+    if stretch.speed?.is_in_range == false { @has_rpm_out_of_range = true }
+    start = clock.format(stretch.start)
+    speed = describe_speed(stretch.speed)
+    song = "[{stretch.song?.title else "no music"}]"
     if i > 0 {
       text += row(timing(start, "", "", "", ""), speed, "", song)
       continue
@@ -83,10 +106,8 @@ fn row(times: Str, speed: Str, kind: Str, words: Str) -> Text {
   "{line.trim_end()}\n"
 }
 
-fn Sheet.speed(edit self, interval: Interval, passage: Passage) -> Text {
-  song = passage.song else return "  -"
-  suggested = cadence.suggest(song.tempo, cadence.range_for(interval))
-  if not suggested.is_in_range { @has_rpm_out_of_range = true }
+fn describe_speed(speed: Cadence?) -> Text {
+  suggested = speed else return "  -"
   rpm = "{suggested.rpm}".pad_start(3)
   pace = if suggested.pace == :beat { "beat" } else { "half" }
   "{rpm} {pace}{if suggested.is_in_range { "" } else { "!" }}"

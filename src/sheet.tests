@@ -1,5 +1,6 @@
 import ./playlist { Song }
 import ./schedule { Position }
+import ./workout { Interval }
 
 // Times are a few milliseconds, so that cues often fall exactly where a song starts or ends.
 type Brief = Int where 0 <= it <= 6
