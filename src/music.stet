@@ -24,6 +24,11 @@ pub type Music { tracks: List<Track>, pub readonly end: Int }
   claim if @tracks.first() is some(first) { first.starts_playing() == 0 } else { @end == 0 }
   claim every i in 1..@tracks.size { @tracks[i - 1].hands_over_to(@tracks[i]) }
   claim if @tracks.last() is some(last) { last.end == @end and @end == last.stops_playing() }
+  // Two songs' beats never mingle.
+  claim every i, track in @tracks {
+    track.first_beat < track.end
+      and every earlier in 0..i { @tracks[earlier].end <= track.first_beat }
+  }
 
 pub fn Music.new(songs: [Song]) -> Music {
   claim result.tracks.size == songs.size
@@ -49,25 +54,83 @@ fn Track.beat_time(self, number: Int) -> Int {
   @first_beat + (number * scaled_minute + @song.tempo / 2) / @song.tempo
 }
 
+// This is the song's beat with that number, to the nearest millisecond, and the song still leads.
+spec fn Track.is_beat(self, number: Int, beat: Beat) -> Bool {
+  error = (beat.time - @first_beat) * @song.tempo - number * 60_000_000
+  number >= 0
+    and -@song.tempo < 2 * error <= @song.tempo
+    and beat.time < @end
+    and beat.landing == if number % @song.phrase == 0 { Landing.phrase } else { Landing.beat }
+}
+
+spec fn Track.has_beat(self, beat: Beat) -> Bool {
+  claim if result { @first_beat <= beat.time < @end }
+
+  any number: Int { @is_beat(number, beat) }
+}
+
+pub spec fn Music.has_beat(self, beat: Beat) -> Bool {
+  any track in @tracks { track.has_beat(beat) }
+}
+
 // Returns the beats from `from` up to and including `to`, in order.
 pub fn Music.beats_between(self, from: Int, to: Int) -> List<Beat> {
+  claim every beat: Beat {
+    result.has(beat) == (from <= beat.time <= to and @has_beat(beat))
+  }
+
   var beats = List<Beat>()
-  for track in @tracks[@tracks.partition_point(track => track.end <= from)..] {
-    if track.first_beat > to { break }
-    var number = max(from - track.first_beat, 0) * track.song.tempo / scaled_minute
-    loop {
-      time = track.beat_time(number)
-      if time > to or time >= track.end { break }
-      landing: Landing = if number % track.song.phrase == 0 { :phrase } else { :beat }
-      if time >= from { beats.push(Beat { time, landing }) }
-      number += 1
+  for i in @tracks.partition_point(track => track.end <= from)..@tracks.size {
+    invariant every beat in beats { from <= beat.time <= to and @has_beat(beat) }
+    invariant every earlier in 0..i {
+      every beat: Beat {
+        if from <= beat.time <= to and @tracks[earlier].has_beat(beat) { beats.has(beat) }
+      }
     }
+
+    track = @tracks[i]
+    if track.first_beat > to { break }
+    track.add_beats(from, to, edit beats)
   }
 
   beats
 }
 
+fn Track.add_beats(self, from: Int, to: Int, edit beats: List<Beat>) {
+  claim every beat: Beat {
+    beats.has(beat) == ((old beats).has(beat) or (from <= beat.time <= to and @has_beat(beat)))
+  }
+
+  var number = max(from - @first_beat, 0) * @song.tempo / scaled_minute
+  loop {
+    invariant number >= 0
+    invariant every beat in beats {
+      (old beats).has(beat) or (from <= beat.time <= to and @has_beat(beat))
+    }
+
+    invariant every beat in old beats { beats.has(beat) }
+    invariant every earlier in 0..number {
+      every beat: Beat {
+        if from <= beat.time and @is_beat(earlier, beat) { beats.has(beat) }
+      }
+    }
+
+    time = @beat_time(number)
+    if time > to or time >= @end { break }
+    landing: Landing = if number % @song.phrase == 0 { :phrase } else { :beat }
+    prove @is_beat(number, Beat { time, landing })
+    if time >= from { beats.push(Beat { time, landing }) }
+    number += 1
+  }
+}
+
 pub fn Music.landing_at(self, time: Int) -> Landing {
+  claim if result == :off_beat {
+    every landing: Landing { not @has_beat(Beat { time, landing }) }
+  } else {
+    @has_beat(Beat { time, landing: result })
+  }
+
   @beats_between(time, time).first()?.landing else :off_beat
 }
 
