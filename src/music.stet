@@ -142,6 +142,15 @@ pub spec fn Music.plays(self, heard: Song?, time: Int) -> Bool {
   }
 }
 
+// A song takes over when the one before it ends, or at its own first beat if that's sooner.
+spec fn Music.leads(self, index: Int, time: Int) -> Bool {
+  track = @tracks.get(index) else return false
+  has_taken_over =
+    track.first_beat <= time or (@tracks.get(index - 1)?.stops_playing() else 0) <= time
+  is_replaced = @tracks.get(index + 1) is some(next) and next.first_beat <= time
+  track.is_playing(time) and has_taken_over and not is_replaced
+}
+
 // From `start` on, riders follow this song, or none once the playlist has ended.
 pub data Passage { start: Int, song: Song? }
 
@@ -154,6 +163,23 @@ pub fn Music.passages(self, from: Int, to: Int) -> List<Passage> {
 
   // Riders never follow a song that has ended or hasn't begun, or go without while there's music.
   claim every passage in result { @plays(passage.song, passage.start) }
+
+  // The cue takes the song that leads, and each later change in the interval comes once.
+  claim from >= @end or any i, track in @tracks { @leads(i, from) and result[0].song == track.song }
+  claim every i, track in @tracks {
+    if @leads(i, from) { result[0].song == track.song }
+  }
+
+  claim every i in 1..result.size { result[i - 1].start < result[i].start < to }
+  claim every i, track in @tracks {
+    if from < track.first_beat < to and not @leads(i, from) {
+      any passage in result {
+        passage.start == track.first_beat and passage.song == track.song
+      }
+    }
+  }
+
+  claim if from < @end < to { result.last() == Passage { start: @end, song: none } }
 
   if from >= @end { return [Passage { start: from, song: none }] }
 

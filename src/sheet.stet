@@ -2,7 +2,7 @@
 import printf
 import ./cadence { Cadence, wanted_range }
 import ./clock
-import ./music { Landing, Music }
+import ./music { Landing, Music, Passage }
 import ./playlist { Song }
 import ./schedule { Slot }
 
@@ -53,7 +53,8 @@ spec fn Stretch.suits(self, slot: Slot, music: Music) -> Bool {
 }
 
 fn stretches(slot: Slot, music: Music) -> List<Stretch> {
-  claim result.first()?.start == slot.start.time
+  claim result.map(stretch => Passage { start: stretch.start, song: stretch.song })
+    == music.passages(slot.start.time, slot.end.time)
   claim every stretch in result { stretch.suits(slot, music) }
 
   range = cadence.range_for(slot.interval)
