@@ -2,8 +2,9 @@
 import printf
 import ./cadence { Cadence, wanted_range }
 import ./clock
-import ./music { Landing, Music, Passage }
+import ./music { Beat, Landing, Music, Passage }
 import ./playlist { Song }
+import ./rules { actual_total, counts_as, planned_total }
 import ./schedule { Slot }
 
 data Total { planned: Int = 0, actual: Int = 0 }
@@ -18,6 +19,14 @@ pub type Sheet {
   has_rpm_out_of_range: Bool,
   // Every slot that's been added.
   pub readonly slots: ProofOnly<List<Slot>>,
+}
+  claim @class.adds_up(@slots) and @cues.cues == @slots.size
+  claim @effort.adds_up(@slots.filter(slot => counts_as(slot.interval.kind) == :effort))
+  claim @recovery.adds_up(@slots.filter(slot => counts_as(slot.interval.kind) == :recovery))
+  claim @sprints.cues == @slots.count(slot => slot.interval.kind == :sprint)
+
+spec fn Total.adds_up(self, slots: [Slot]) -> Bool {
+  @planned == planned_total(slots) and @actual == actual_total(slots)
 }
 
 pub fn Sheet.new() -> Sheet {
@@ -69,6 +78,12 @@ fn stretches(slot: Slot, music: Music) -> List<Stretch> {
 // also brings the heading.
 pub fn Sheet.add(edit self, slot: Slot, music: Music) -> Text {
   claim @slots == old @slots + [slot]
+
+  // A cue counts as on a phrase exactly when it is.
+  spec hit = Int(music.has_beat(Beat { time: slot.start.time, landing: :phrase }))
+  claim @cues.on_phrase == old @cues.on_phrase + hit
+  claim @sprints.on_phrase
+    == old @sprints.on_phrase + if slot.interval.kind == :sprint { hit } else { 0 }
 
   var text = ""
   if @is_empty() {
