@@ -54,6 +54,10 @@ fn Planner.settle_next(edit self, music: Music) -> Slot {
   claim @given() == (old self).given() + [result]
 
   times = search.best_times(@schedule, music)
-  if not @schedule.retime(times) { panic("the search only proposes legal times") }
+  is_accepted = @schedule.retime(times)
+
+  // So the check below never stops a class.
+  prove is_accepted
+  if not is_accepted { panic("the search only proposes legal times") }
   @schedule.settle()
 }

@@ -119,9 +119,24 @@ pub fn Schedule.add(edit self, take interval: Interval) {
   @end = end
 }
 
+// The first few pending intervals may end at `times`, and the class then stands at `end`.
+pub spec fn Schedule.reaches(self, times: [Int], end: Position) -> Bool {
+  time = times.last() else return end == @settled
+  slot = @pending.get(times.size - 1) else return false
+  end.time == time and any start: Position {
+    @reaches(times[..times.size - 1], start) and keeps_rules(start, slot.interval, end, @limits)
+  }
+}
+
+pub spec fn Schedule.allows(self, times: [Int]) -> Bool {
+  times.size == @pending.size
+    and any end: Position { @reaches(times, end) and end.time == end.planned }
+}
+
 // Makes the pending intervals end at `times`. If that would break a rule, it returns false and
 // changes nothing.
 pub fn Schedule.retime(edit self, times: [Int]) -> Bool {
+  claim if (old self).allows(times) { result }
   claim @pending.size == old @pending.size
   claim every i, slot in @pending { slot.interval == (old @pending)[i].interval }
   claim if result {
@@ -136,7 +151,12 @@ pub fn Schedule.retime(edit self, times: [Int]) -> Bool {
   var slots = List<Slot>(), position = @settled
   for i, slot in @pending {
     invariant slots.size == i and is_chain(@settled, slots, position, @limits)
+    invariant every reached: Position {
+      if @reaches(times[..i], reached) { reached == position }
+    }
 
+    proof reaches_on_the_way(self, times, i + 1)
+    prove times[..i + 1][..i] == times[..i]
     end = position.after(slot.interval, times[i], @limits) else return false
     slots.push(Slot { interval: slot.interval, start: position, end })
     position = end
@@ -146,6 +166,17 @@ pub fn Schedule.retime(edit self, times: [Int]) -> Bool {
   @pending = slots
   @end = position
   true
+}
+
+proof fn reaches_on_the_way(schedule: Schedule, times: [Int], count: Int) {
+  require 0 <= count <= times.size
+  claim every end: Position {
+    if schedule.reaches(times, end) {
+      any passed: Position { schedule.reaches(times[..count], passed) }
+    }
+  }
+
+  if count < times.size { reaches_on_the_way(schedule, times[..times.size - 1], count) }
 }
 
 // Makes the first pending interval final, and returns it.

@@ -16,6 +16,14 @@ Cost is Ordered
 // One way to end the first few pending intervals.
 type Route { times: List<Int>, end: Position, cost: Cost }
 
+// It keeps the rules through `count` intervals, and if those are all there are, it ends on plan.
+spec fn Route.is_legal(self, schedule: Schedule, count: Int) -> Bool {
+  @times.size == count
+    and schedule.reaches(@times, @end)
+    and @end.planned == (schedule.pending.get(count - 1)?.end else schedule.settled).planned
+    and (count < schedule.pending.size or @end.time == @end.planned)
+}
+
 // These bound the work for each cue, however large the allowed shift is. With the default shift,
 // every beat is tried up to 180 bpm.
 const phrases_tried = 16
@@ -24,16 +32,26 @@ const routes_kept = 10_000
 
 // Returns an end for each pending interval. They stay as they are unless it finds a cheaper route.
 pub fn best_times(schedule: Schedule, music: Music) -> List<Int> {
+  claim schedule.allows(result)
+
   start = Route { times: [], end: schedule.settled, cost: Cost {} }
   var current = start
   for i, slot in schedule.pending {
+    invariant current.is_legal(schedule, i)
+    invariant current.end == if i == 0 { schedule.settled } else { schedule.pending[i - 1].end }
+
     next = schedule.pending.get(i + 1)?.interval
     landing = music.landing_at(slot.end.time)
     current = current.extended(slot.end, current.cost_to(slot.end, slot.interval, next, landing))
   }
 
   var routes: List<Route> = [start]
-  for i in 0..schedule.pending.size { routes = advance(routes, schedule, i, music, current.cost) }
+  for i in 0..schedule.pending.size {
+    invariant every route in routes { route.is_legal(schedule, i) }
+
+    routes = advance(routes, schedule, i, music, current.cost)
+  }
+
   (routes.first() else current).times
 }
 
@@ -46,6 +64,9 @@ fn advance(
   music: Music,
   cost_to_beat: Cost,
 ) -> List<Route> {
+  proved require every route in routes { route.is_legal(schedule, index) }
+  claim every route in result { route.is_legal(schedule, index + 1) }
+
   interval = schedule.pending[index].interval
   next = schedule.pending.get(index + 1)?.interval
   planned = schedule.pending[index].end.planned
@@ -56,12 +77,16 @@ fn advance(
   // ahead of them, so only the cheapest goes on.
   var best = Map<(Int, Int, Int), Route>()
   for route in routes {
+    invariant every _, found in best { found.is_legal(schedule, index + 1) }
+
     choices.truncate(beat_count)
     for time in free_times(route.end, interval) {
       choices.push(Beat { time, landing: music.landing_at(time) })
     }
 
     for choice in choices {
+      invariant every _, found in best { found.is_legal(schedule, index + 1) }
+
       // The class may end after the last interval that's been read, so that one ends on plan.
       if next is none and choice.time != planned { continue }
       end = route.end.after(interval, choice.time, schedule.limits) else continue
