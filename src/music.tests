@@ -1,3 +1,5 @@
+import ./model { every_beat }
+
 fn phrase_starts(music: Music) -> List<Int> {
   music.beats_between(0, music.end).filter(beat => beat.landing == :phrase).map(beat => beat.time)
 }
@@ -51,24 +53,6 @@ test "lists the songs that lead during an interval" {
 
 type Brief = Int where 0 <= it <= 4000
 data Sample { body: Brief, intro: Brief, overlap: Brief, tempo: playlist.Tempo, extra_beats: u8 }
-
-// Plays every song in full, and keeps the beats that come before the next song's first one.
-fn every_beat(songs: [Song]) -> List<Beat> {
-  var beats = List<Beat>(), start = 0
-  for song in songs {
-    beats.retain(beat => beat.time < start + song.intro)
-    for number in 0..200 {
-      exact = F64(number * 60_000_000) / F64(song.tempo)
-      offset = song.intro + (exact.round().to_int() else panic("it's small"))
-      landing: Landing = if number % song.phrase == 0 { :phrase } else { :beat }
-      if offset < song.length { beats.push(Beat { time: start + offset, landing }) }
-    }
-
-    start += song.length - song.overlap
-  }
-
-  beats
-}
 
 test "finds the same beats as playing every song" (samples: List<Sample>, from: u16, span: u16) {
   songs = samples.map(sample => Song {

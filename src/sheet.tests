@@ -1,81 +1,70 @@
-import ./playlist { Song }
+import ./model { Played }
 import ./schedule { Position }
-import ./workout { Interval }
+import ./workout { Interval, Kind, RpmRange }
 
 // Times are a few milliseconds, so that cues often fall exactly where a song starts or ends.
 type Brief = Int where 0 <= it <= 6
 type Bpm = Int where 20 <= it <= 400
 data SongSample { intro: Brief, body: Brief, overlap: Brief, bpm: Bpm }
-data IntervalSample { kind: workout.Kind, extra_length: Brief }
-
-// A song, and where it is on the class's clock.
-data Played { song: Song, start: Int, first_beat: Int, end: Int }
+data IntervalSample { kind: Kind, extra_length: Brief, extra_planned: Brief, rpm: (Bpm, u8)? }
 
 // Each song's title is its position.
-fn play(samples: [SongSample]) -> List<Played> {
-  var played = List<Played>(), start = 0, previous_overlap = 0
+fn songs_of(samples: [SongSample]) -> List<Song> {
+  var songs = List<Song>()
   for i, sample in samples {
     SongSample { intro, body, overlap, bpm } = sample
 
     // The playlist's reader refuses a song that's shorter than the overlap before it.
-    length = max(intro + body + overlap + 1, previous_overlap)
-    song = Song { title: "{i}", length, tempo: bpm * 1000, overlap, intro }
-    played.push(Played { song, start, first_beat: start + intro, end: start + length })
-    start += length - overlap
-    previous_overlap = overlap
+    length = max(intro + body + overlap + 1, songs.last()?.overlap else 0)
+    songs.push(Song { title: "{i}", length, tempo: bpm * 1000, overlap, intro })
   }
 
-  played
+  songs
 }
 
-// A cue takes the newest song that's playing and has reached its first beat. Failing that, it takes
-// the next one to reach it.
-fn cued_song(played: [Played], time: Int) -> Played? {
-  playing = played.filter(each_song => each_song.start <= time < each_song.end)
-  playing.last_where(each_song => each_song.first_beat <= time) else playing.first()
-}
-
-// Goes through an interval a millisecond at a time, and returns the time and the song of each row.
-fn model_rows(played: [Played], from: Int, to: Int) -> List<(Int, Played?)> {
-  var followed = cued_song(played, from)
-  var rows: List<(Int, Played?)> = [(from, followed)]
-  for time in from + 1..to {
-    is_over = played.all(each_song => each_song.end <= time)
-    arriving = played.first_where(each_song => each_song.first_beat == time)
-    if (is_over or arriving is not none) and arriving != followed {
-      followed = arriving
-      rows.push((time, followed))
-    }
-  }
-
-  rows
+fn IntervalSample.interval(self) -> Interval {
+  rpm = @rpm.map(((low, width)) => RpmRange { low, high: low + width })
+  Interval { kind: @kind, length: @extra_planned + 1, rpm }
 }
 
 test "every row names a song that's playing, with its speed, and a ! is explained" (
-  songs: List<SongSample>,
-  intervals: List<IntervalSample>,
+  song_samples: List<SongSample>,
+  samples: List<IntervalSample>,
 ) {
-  played = play(songs)
-  music = Music(played.map(each_song => each_song.song))
-  var sheet = Sheet(), from = 0, has_mark = false
-  for sample in intervals {
-    interval = Interval { kind: sample.kind, length: sample.extra_length + 1 }
-    to = from + interval.length
-    slot = Slot { interval, start: Position { time: from }, end: Position { time: to } }
-    text = sheet.add(slot, music)
+  songs = songs_of(song_samples)
+  played = model.play(songs)
+  music = Music(songs)
+  var sheet = Sheet(), start = Position {}, printed = ""
+  var times: List<Int> = [0]
+  for sample in samples {
+    interval = sample.interval()
+    from = start.time
+    end = Position {
+      planned: start.planned + interval.length,
+      time: from + sample.extra_length + 1,
+    }
+
+    text = sheet.add(Slot { interval, start, end }, music)
     rows = text.lines().filter(line => not line.contains("START"))
-    expected = model_rows(played, from, to)
+    expected = model.rows(played, from, List.filled_by(sample.extra_length, i => from + 1 + i))
     expect rows.size == expected.size
-    for i, (time, followed) in expected { expect_row(rows[i], time, followed, interval.kind) }
-    has_mark = has_mark or text.has('!')
-    from = to
+    for i, (time, followed) in expected { expect_row(rows[i], time, followed, interval) }
+    printed += text
+    times.push(end.time)
+    start = end
   }
 
-  expect sheet.summary(music).contains("A ! means") == has_mark
+  summary = sheet.summary(music)
+  expect summary.contains("A ! means") == printed.has('!')
+
+  // The heading comes with the first interval, and main refuses a workout that has none.
+  if samples.is_empty() { return }
+  intervals = samples.map(sample => sample.interval())
+  expect model.unpadded(printed + summary) == model.sheet(songs, intervals, times)
 }
 
 // Reads the START and RPM columns by their fixed positions.
-fn expect_row(line: Str, time: Int, followed: Played?, kind: workout.Kind) {
+fn expect_row(line: Str, time: Int, followed: Played?, interval: Interval) {
   expect clock.parse(line[..9].trim()) == time
   speed = line[48..57].trim()
   some(Played { song, start, end, .. }) = followed else {
@@ -84,8 +73,5 @@ fn expect_row(line: Str, time: Int, followed: Played?, kind: workout.Kind) {
   }
 
   expect line.ends_with("[{song.title}]") and start <= time < end
-  bpm = song.tempo / 1000
-  (rpm, pace) = if speed.contains("half") { (bpm.ceil_div(2), "half") } else { (bpm, "beat") }
-  mark = if kind.low_rpm <= rpm <= kind.high_rpm { "" } else { "!" }
-  expect speed == "{rpm} {pace}{mark}"
+  expect speed == model.speed(song, interval)
 }

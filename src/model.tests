@@ -1,0 +1,154 @@
+// A slow, plain version of the README's rules, for tests to compare the program with. It shares the
+// program's types, and none of its functions or tables.
+import ./music { Beat, Landing }
+import ./playlist { Song }
+import ./workout { Interval, Kind }
+
+// A song, and where it is on the class's clock.
+pub data Played { song: Song, start: Int, first_beat: Int, end: Int }
+
+pub fn play(songs: [Song]) -> List<Played> {
+  var played = List<Played>(), start = 0
+  for song in songs {
+    played.push(Played { song, start, first_beat: start + song.intro, end: start + song.length })
+    start += song.length - song.overlap
+  }
+
+  played
+}
+
+// Plays every song in full, and keeps the beats that come before the next song's first one.
+pub fn every_beat(songs: [Song]) -> List<Beat> {
+  var beats = List<Beat>()
+  for Played { song, first_beat, end, .. } in play(songs) {
+    beats.retain(beat => beat.time < first_beat)
+    for number in 0..song.length {
+      exact = F64(number * 60_000_000) / F64(song.tempo)
+      time = first_beat + (exact.round().to_int() else panic("it's small"))
+      if time >= end { break }
+      beats.push(Beat { time, landing: if number % song.phrase == 0 { :phrase } else { :beat } })
+    }
+  }
+
+  beats
+}
+
+pub fn landing(beats: [Beat], time: Int) -> Landing {
+  beats.first_where(beat => beat.time == time)?.landing else :off_beat
+}
+
+// A cue takes the newest song that's playing and has reached its first beat. Failing that, it takes
+// the next one to reach it.
+fn cued_song(played: [Played], time: Int) -> Played? {
+  playing = played.filter(each_song => each_song.start <= time < each_song.end)
+  playing.last_where(each_song => each_song.first_beat <= time) else playing.first()
+}
+
+// Looks at these moments of an interval that starts at `from`, and returns the time and the song of
+// each row.
+pub fn rows(played: [Played], from: Int, moments: [Int]) -> List<(Int, Played?)> {
+  var followed = cued_song(played, from)
+  var found: List<(Int, Played?)> = [(from, followed)]
+  for time in moments {
+    is_over = played.all(each_song => each_song.end <= time)
+    arriving = played.first_where(each_song => each_song.first_beat == time)
+    if (is_over or arriving is not none) and arriving != followed {
+      followed = arriving
+      found.push((time, followed))
+    }
+  }
+
+  found
+}
+
+pub fn is_effort(kind: Kind) -> Bool { kind is :flat | :climb | :sprint }
+
+table usual_rpm(kind: Kind) -> (Int, Int) {
+  :warmup   => (60, 100)
+  :flat     => (80, 110)
+  :climb    => (60, 80)
+  :sprint   => (100, 130)
+  :recovery => (55, 90)
+  :cooldown => (50, 80)
+}
+
+// The RPM column.
+pub fn speed(song: Song, interval: Interval) -> Text {
+  (low, high) = interval.rpm.map(own => (Int(own.low), Int(own.high))) else usual_rpm(interval.kind)
+  paces = [(2000.0, "half"), (1000.0, "beat")].map(((divisor, name)) => {
+    rpm = (F64(song.tempo) / divisor).round().to_int() else panic("it's small")
+    ((rpm - rpm.clamp(low, high)).abs(), rpm, name)
+  })
+
+  (miss, best, pace) = paces.min() else panic("there are two")
+  "{best} {pace}{if miss > 0 { "!" } else { "" }}"
+}
+
+pub fn seconds(millis: Int) -> Text { (F64(millis) / 1000.0).to_fixed(3) }
+
+fn minutes(millis: Int) -> Text {
+  "{millis / 60_000}:{seconds(millis % 60_000).pad_start(6, '0')}"
+}
+
+fn change(millis: Int) -> Text {
+  if millis == 0 { "0" } else if millis > 0 { "+{seconds(millis)}" } else { seconds(millis) }
+}
+
+// The lines of a text, without the padding that lines up their columns.
+pub fn unpadded(text: Str) -> List<Text> { text.lines().map(line => line.words().list().join(" ")) }
+
+data Ride { interval: Interval, length: Int, landing: Landing }
+
+// The whole sheet, unpadded, if the intervals run between these times.
+pub fn sheet(songs: [Song], intervals: [Interval], times: [Int]) -> List<Text> {
+  played = play(songs)
+  beats = every_beat(songs)
+  moments = (played.map(song => song.first_beat) + played.map(song => song.end)).sorted()
+  var text = "START LENGTH MOVED CHANGE ON RPM CUE\n", rides = List<Ride>()
+  for i, interval in intervals {
+    (from, to) = (times[i], times[i + 1])
+    ride = Ride { interval, length: to - from, landing: landing(beats, from) }
+    moved = from - intervals[..i].sum(earlier => Int(earlier.length))
+    on = if ride.landing == :off_beat { "-" } else { ride.landing.name }
+    timing = "{minutes(ride.length)} {change(moved)} {change(ride.length - interval.length)} {on}"
+    for (time, followed) in rows(played, from, moments.filter(moment => from < moment < to)) {
+      rpm = followed.map(heard => speed(heard.song, interval)) else "-"
+      middle = if time == from {
+        "{timing} {rpm} {interval.kind.name} {interval.label}"
+      } else {
+        rpm
+      }
+
+      text += "{minutes(time)} {middle} [{followed?.song.title else "no music"}]\n"
+    }
+
+    rides.push(ride)
+  }
+
+  text += "\nClass {total(rides)}\n"
+  text += "Effort {total(rides.filter(ride => is_effort(ride.interval.kind)))}\n"
+  text += "Recovery {total(rides.filter(ride => ride.interval.kind == :recovery))}\n"
+  text += "Sprints {hits(rides.filter(ride => ride.interval.kind == :sprint))}\n"
+  text += "All cues {hits(rides)}\n"
+
+  silence = times[intervals.size] - (played.last()?.end else 0)
+  if silence > 0 {
+    text += "The playlist ends {minutes(silence)} before the class does.\n"
+  }
+
+  if text.contains("beat!") or text.contains("half!") {
+    text += "A ! means that neither the beat nor half of it is in the interval's rpm range.\n"
+  }
+
+  unpadded(text)
+}
+
+fn total(rides: [Ride]) -> Text {
+  gain = rides.sum(ride => ride.length - ride.interval.length)
+  difference = if gain == 0 { "as planned" } else { "{change(gain)} s from the plan" }
+  "{minutes(rides.sum(ride => ride.length))}, {difference}"
+}
+
+fn hits(rides: [Ride]) -> Text {
+  "{rides.count(ride => ride.landing == :phrase)} of {rides.size} start on a phrase"
+}
