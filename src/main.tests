@@ -1,5 +1,8 @@
 // These tests run the real main on a simulated machine.
+import random
 import server/scenarios { CommandResult, becomes_true, run_command, start_command, write_file }
+import ./classes
+import ./model
 
 // Phrases start every 16 seconds until 1:20, and every 10 seconds from then until 2:20.
 const songs = """
@@ -223,6 +226,32 @@ test "a cue in an intro gets that song's !, and a row for each later change" wit
 
       """,
   )
+}
+
+test "a drawn class keeps every rule, and its whole sheet follows from its cues' times" (seed: u64)
+    with scenarios {
+  set_time_limit(120s)
+  var rng = random.new(seed)
+  interval_count = 1 + rng.below(10)
+  drawn = classes.draw(edit rng, interval_count)
+  command = "songs --lookahead {1 + rng.below(6)} {drawn.options()}"
+  with_tool(() => {
+    write_file("songs", drawn.playlist_file())
+    outcome = run_command(command, input: drawn.workout_file())
+    expect outcome.exit_code == 0 and outcome.stderr == ""
+
+    lines = model.unpadded(outcome.stdout)
+    starts = lines.filter(line => line.contains(" Cue ")).map(start_of)
+    expect starts.size == interval_count
+
+    times = starts + [drawn.intervals.sum(interval => Int(interval.length))]
+    expect model.is_legal(drawn.intervals, times, drawn.limits)
+    expect lines == model.sheet(drawn.songs, drawn.intervals, times)
+  })
+}
+
+fn start_of(row: Str) -> Int {
+  clock.parse(row.cut(' ').0) else panic("a row starts with a time")
 }
 
 // Returns when the sprint starts and how long it lasts.

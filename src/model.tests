@@ -2,6 +2,7 @@
 // program's types, and none of its functions or tables.
 import ./music { Beat, Landing }
 import ./playlist { Song }
+import ./schedule { Limits }
 import ./workout { Interval, Kind }
 
 // A song, and where it is on the class's clock.
@@ -62,6 +63,28 @@ pub fn rows(played: [Played], from: Int, moments: [Int]) -> List<(Int, Played?)>
 }
 
 pub fn is_effort(kind: Kind) -> Bool { kind is :flat | :climb | :sprint }
+
+// Says whether the first few intervals may run between these times.
+pub fn is_legal(intervals: [Interval], times: [Int], limits: Limits) -> Bool {
+  var planned = 0, effort = 0, recovery = 0
+  for i in 0..times.size - 1 {
+    interval = intervals[i]
+    length = times[i + 1] - times[i]
+    planned += interval.length
+    if is_effort(interval.kind) {
+      effort += length - interval.length
+      if 100 * length > (100 + limits.flex) * interval.length { return false }
+    }
+
+    if interval.kind is :recovery { recovery += length - interval.length }
+    usual_minimum = max(((100 - limits.flex) * interval.length).ceil_div(100), 1)
+    if length < (interval.minimum else usual_minimum) { return false }
+    if (times[i + 1] - planned).abs() > limits.shift { return false }
+    if effort.abs() > limits.drift or recovery.abs() > limits.drift { return false }
+  }
+
+  times[0] == 0
+}
 
 table usual_rpm(kind: Kind) -> (Int, Int) {
   :warmup   => (60, 100)

@@ -1,8 +1,8 @@
 import random
+import ./classes { usual }
+import ./model
 import ./playlist { Song }
 import ./workout { Kind }
-
-const usual = Limits { shift: 10_000, drift: 10_000, flex: 25 }
 
 // At 120 bpm, a beat is half a second, and 32 of them are 16 seconds.
 fn steady(phrase: Int = 32, length: Int = 3_600_000) -> Music {
@@ -127,29 +127,9 @@ fn score(intervals: [Interval], starts: [Int], phrase_length: Int) -> (Int, Int)
   (hits.count(kind => kind == :sprint), hits.size)
 }
 
-// Says whether the intervals may run between these times, under the README's default limits.
-fn is_legal(intervals: [Interval], times: [Int]) -> Bool {
-  var planned = 0, effort = 0, recovery = 0
-  for i in 0..times.size - 1 {
-    interval = intervals[i]
-    length = times[i + 1] - times[i]
-    planned += interval.length
-    if interval.kind is :flat | :climb | :sprint {
-      effort += length - interval.length
-      if 4 * length > 5 * interval.length { return false }
-    }
-
-    if interval.kind is :recovery { recovery += length - interval.length }
-    if length < (interval.minimum else (3 * interval.length).ceil_div(4)) { return false }
-    if [times[i + 1] - planned, effort, recovery].any(gap => gap.abs() > 10_000) { return false }
-  }
-
-  true
-}
-
 // Tries every way to put the remaining cues on whole seconds, which are the beats at 60 bpm.
 fn best_score(intervals: [Interval], times: [Int], phrase_length: Int) -> (Int, Int)? {
-  if not is_legal(intervals, times) { return none }
+  if not model.is_legal(intervals, times, usual) { return none }
   if times.size > intervals.size { return score(intervals, times, phrase_length) }
   planned = intervals[..times.size].sum(interval => interval.length)
   reach = if times.size == intervals.size { 0 } else { 10 }

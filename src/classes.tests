@@ -1,0 +1,83 @@
+// Draws classes like an instructor's, and writes them out as the program reads them.
+import random { Rng }
+import ./model { seconds }
+import ./playlist { Song }
+import ./schedule { Limits }
+import ./workout { Interval, Kind, RpmRange }
+
+pub const usual = Limits { shift: 10_000, drift: 10_000, flex: 25 }
+
+pub data Class { songs: List<Song>, intervals: List<Interval>, limits: Limits }
+
+// The songs are short, so that most classes cross several, and some outlast them. Half the classes
+// are in whole seconds and tempos, so that cues often fall exactly on a limit or a change of song.
+pub fn draw(edit rng: Rng, interval_count: Int) -> Class {
+  grain = if rng.below(2) == 0 { 1 } else { 1000 }
+  songs = List.filled_by(1 + rng.below(interval_count + 1), i => draw_song(edit rng, i, grain))
+  intervals = List.filled_by(interval_count, i => draw_interval(edit rng, i, grain))
+  limits = Limits {
+    shift: between(edit rng, 0, 12_000, grain),
+    drift: between(edit rng, 0, 12_000, grain),
+    flex: between(edit rng, 0, 100, if grain == 1 { 1 } else { 10 }),
+  }
+
+  Class { songs, intervals, limits: if rng.below(4) == 0 { usual } else { limits } }
+}
+
+fn between(edit rng: Rng, low: Int, high: Int, grain: Int = 1) -> Int {
+  low + grain * rng.below((high - low) / grain + 1)
+}
+
+fn draw_song(edit rng: Rng, position: Int, grain: Int) -> Song {
+  Song {
+    title: "Song {position}",
+    length: between(edit rng, 25_000, 120_000, grain),
+    tempo: between(edit rng, 60_000, 180_000, grain),
+    overlap: rng.below(2) * between(edit rng, 0, 8000, grain),
+    phrase: between(edit rng, 4, 40),
+    intro: rng.below(2) * between(edit rng, 0, 15_000, grain),
+  }
+}
+
+fn draw_interval(edit rng: Rng, position: Int, grain: Int) -> Interval {
+  kinds: List<Kind> = [:warmup, :flat, :climb, :sprint, :sprint, :recovery, :recovery, :cooldown]
+  length = between(edit rng, 5000, 60_000, grain)
+  minimum = length - between(edit rng, 0, if rng.below(2) == 0 { 2000 } else { length - 1 }, grain)
+  low = between(edit rng, 30, 130)
+  range = RpmRange { low, high: between(edit rng, low, low + 70) }
+  Interval {
+    kind: kinds[rng.below(kinds.size)],
+    length,
+    minimum: if rng.below(3) == 0 { minimum } else { none },
+    rpm: if rng.below(3) == 0 { range } else { none },
+    label: "Cue {position}",
+  }
+}
+
+pub fn Class.playlist_file(self) -> Text {
+  var text = "title,length,bpm,overlap,intro,phrase\n"
+  for song in @songs {
+    thousandths: List<Int> = [song.length, song.tempo, song.overlap, song.intro]
+    text += "{song.title},{thousandths.map(seconds).join(",")},{song.phrase}\n"
+  }
+
+  text
+}
+
+pub fn Class.workout_file(self) -> Text {
+  var text = ""
+  for interval in @intervals {
+    text += "{interval.kind.name} {seconds(interval.length)}"
+    if interval.minimum is some(minimum) { text += " min={seconds(minimum)}" }
+    if interval.rpm is some(range) { text += " rpm={range.low}-{range.high}" }
+    text += " {interval.label}\n"
+  }
+
+  text
+}
+
+// The usual limits are left to the program's defaults.
+pub fn Class.options(self) -> Text {
+  if @limits == usual { return "" }
+  "--max-shift {seconds(@limits.shift)} --max-drift {seconds(@limits.drift)} --flex {@limits.flex}"
+}
