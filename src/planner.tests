@@ -1,6 +1,8 @@
 import random
-import ./classes { usual }
+import ./classes { Class, usual }
+import ./exhaustive { Score }
 import ./model
+import ./music { Beat }
 import ./playlist { Song }
 import ./workout { Kind }
 
@@ -156,4 +158,66 @@ test "lands as many sprints and cues on phrases as trying every beat does" {
   music = Music([Song { title: "", length: 600_000, tempo: 60_000, phrase }])
   starts = plan(intervals, music, usual).map(slot => slot.start.time)
   expect score(intervals, starts, 1000 * phrase) == best_score(intervals, [0], 1000 * phrase)
+}
+
+// Plans the class with all of it in view, and scores the result by the model's beats.
+fn planned_score(class: Class) -> Score {
+  slots = plan(class.intervals, Music(class.songs), class.limits, class.intervals.size - 1)
+  expect model.is_legal(class.intervals, [0] + slots.map(slot => slot.end.time), class.limits)
+
+  beats = model.every_beat(class.songs)
+  starts = slots.map(slot => slot.start.time)
+  exhaustive.score(class.intervals, starts.map(time => Beat {
+    time,
+    landing: model.landing(beats, time),
+  }))
+}
+
+// The search may do better, since it also tries a few times between the beats.
+test "no sheet on the beats has more phrases or smaller debts, for any songs and limits" (
+  seed: u64,
+) {
+  set_time_limit(120s)
+
+  // A longer class gets a smaller shift, or there would be too many sheets to try.
+  (interval_count, widest_shift) = each((2, 12_000), (3, 12_000), (4, 10_000), (5, 3000), (7, 1000))
+  var rng = random.new(seed)
+  var class = classes.draw(edit rng, interval_count)
+  class.limits.shift = min(class.limits.shift, widest_shift)
+  expect planned_score(class) <= exhaustive.best_score(class)
+}
+
+// The search once missed these, as it took debts within the same second to be alike.
+test "finds a phrase, a beat or a smaller debt that only a slightly dearer route leads to" {
+  (rows, text, limits) = each(
+    (
+      "a,96,145,3,38,0",
+      "warmup 12; climb 21; cooldown 13; sprint 26",
+      Limits { shift: 4000, drift: 1000, flex: 10 },
+    ),
+    (
+      "a,106,180,0,11,0\nb,70,149,7,26,5\nc,104,165,0,22,7",
+      "climb 57; sprint 45 min=45; warmup 44 min=11; sprint 53",
+      Limits { shift: 9000, drift: 2000, flex: 80 },
+    ),
+    (
+      "a,82,169,0,33,2",
+      "sprint 10; cooldown 10; flat 49",
+      Limits { shift: 8000, drift: 3000, flex: 30 },
+    ),
+    (
+      "a,45,84,2,32,3\nb,69,162,8,40,5",
+      "flat 9 min=8; recovery 53 min=53; recovery 55 min=43; cooldown 23",
+      Limits { shift: 6000, drift: 5000, flex: 80 },
+    ),
+    (
+      "a,102.337,149.403,0,30,2.827",
+      "climb 18.488; cooldown 36.023; flat 27.318",
+      Limits { shift: 9481, drift: 2199, flex: 14 },
+    ),
+  )
+
+  songs = playlist.parse("title,length,bpm,overlap,phrase,intro\n{rows}")
+  class = Class { songs, intervals: read(text), limits }
+  expect planned_score(class) == exhaustive.best_score(class)
 }

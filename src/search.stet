@@ -1,6 +1,6 @@
 // Chooses times for the pending cues. It only proposes them: the schedule decides what's legal.
 import ./music { Beat, Landing, Music }
-import ./schedule { Position, Schedule }
+import ./schedule { Position, Schedule, Slot }
 import ./workout { Interval }
 
 // Costs compare field by field, so one more sprint on a phrase outweighs everything below it.
@@ -25,7 +25,7 @@ spec fn Route.is_legal(self, schedule: Schedule, count: Int) -> Bool {
 }
 
 // These bound the work for each cue, however large the allowed shift is. With the default shift,
-// every beat is tried up to 180 bpm.
+// every beat is tried up to 180 bpm, if a phrase has at least four.
 const phrases_tried = 16
 const beats_tried = 64
 const routes_kept = 10_000
@@ -34,8 +34,7 @@ const routes_kept = 10_000
 pub fn best_times(schedule: Schedule, music: Music) -> List<Int> {
   claim schedule.allows(result)
 
-  start = Route { times: [], end: schedule.settled, cost: Cost {} }
-  var current = start
+  var current = Route { times: [], end: schedule.settled, cost: Cost {} }
   for i, slot in schedule.pending {
     invariant current.is_legal(schedule, i)
     invariant current.end == if i == 0 { schedule.settled } else { schedule.pending[i - 1].end }
@@ -45,14 +44,66 @@ pub fn best_times(schedule: Schedule, music: Music) -> List<Int> {
     current = current.extended(slot.end, current.cost_to(slot.end, slot.interval, next, landing))
   }
 
-  var routes: List<Route> = [start]
+  // The first pass finds a good route quickly, so that the second can drop most others early.
+  good = improve(current, schedule, music, :same_time)
+  improve(good, schedule, music, :same_time_and_debts).times
+}
+
+// Which routes compete, so that only the cheapest goes on. Routes with the same time and debts have
+// the same choices ahead. If their debts differ at all, the dearer may be the only way to a phrase.
+type Rivals = same_time | same_time_and_debts
+
+// Returns `best` unless it finds a cheaper route.
+fn improve(best: Route, schedule: Schedule, music: Music, rivals: Rivals) -> Route {
+  proved require best.is_legal(schedule, schedule.pending.size)
+  claim result.is_legal(schedule, schedule.pending.size)
+
+  bounds = costs_to_beat(best.cost, schedule, music)
+  var routes: List<Route> = [Route { times: [], end: schedule.settled, cost: Cost {} }]
   for i in 0..schedule.pending.size {
     invariant every route in routes { route.is_legal(schedule, i) }
 
-    routes = advance(routes, schedule, i, music, current.cost)
+    routes = advance(routes, schedule, i, music, bounds[i], rivals)
   }
 
-  (routes.first() else current).times
+  routes.first() else best
+}
+
+// For each pending interval, the cost that a route has to be under at its end, if it's to finish
+// under `total`. That leaves room for the least that each later cue can cost.
+fn costs_to_beat(total: Cost, schedule: Schedule, music: Music) -> List<Cost> {
+  var bounds = List.filled(schedule.pending.size, total)
+  for i in 2..schedule.pending.size {
+    least = least_cost(schedule.pending[i], music, schedule.limits.shift)
+    for edit bound in bounds[..i - 1] { bound.subtract(least) }
+  }
+
+  bounds
+}
+
+// No route pays less than this for the slot's cue, since it's the best place with no other rule.
+fn least_cost(slot: Slot, music: Music, shift: Int) -> Cost {
+  planned = slot.start.planned
+  best = nearby_beats(music, planned, shift).first() else Beat { time: planned, landing: :off_beat }
+  Cost { strain: (best.time - planned).pow(2) }.with_cue(slot.interval, best.landing)
+}
+
+fn Cost.subtract(edit self, other: Cost) {
+  @missed_sprints -= other.missed_sprints
+  @missed_phrases -= other.missed_phrases
+  @missed_beats -= other.missed_beats
+  @strain -= other.strain
+}
+
+fn Cost.with_cue(self, cued: Interval, landing: Landing) -> Cost {
+  var cost = self
+  if landing != :phrase {
+    cost.missed_phrases += 1
+    if cued.kind == :sprint { cost.missed_sprints += 1 }
+    if landing == :off_beat { cost.missed_beats += 1 }
+  }
+
+  cost
 }
 
 // Extends the routes by the pending interval at `index`, and returns the cheapest first. A cost
@@ -63,6 +114,7 @@ fn advance(
   index: Int,
   music: Music,
   cost_to_beat: Cost,
+  rivals: Rivals,
 ) -> List<Route> {
   proved require every route in routes { route.is_legal(schedule, index) }
   claim every route in result { route.is_legal(schedule, index + 1) }
@@ -73,8 +125,6 @@ fn advance(
   var choices = nearby_beats(music, planned, schedule.limits.shift)
   beat_count = choices.size
 
-  // Routes that reach one time with the same debts, to the second, have nearly the same choices
-  // ahead of them, so only the cheapest goes on.
   var best = Map<(Int, Int, Int), Route>()
   for route in routes {
     invariant every _, found in best { found.is_legal(schedule, index + 1) }
@@ -92,7 +142,11 @@ fn advance(
       end = route.end.after(interval, choice.time, schedule.limits) else continue
       cost = route.cost_to(end, interval, next, choice.landing)
       if cost >= cost_to_beat { continue }
-      state = (end.time, end.effort_gain.floor_div(1000), end.recovery_gain.floor_div(1000))
+      state = match rivals {
+        :same_time => (end.time, 0, 0)
+        :same_time_and_debts => (end.time, end.effort_gain, end.recovery_gain)
+      }
+
       if best.get(state) is some(rival) and rival.cost <= cost { continue }
       best[state] = route.extended(end, cost)
     }
@@ -104,6 +158,7 @@ fn advance(
   kept
 }
 
+// Returns the phrase starts and then the other beats, each with the nearest first.
 fn nearby_beats(music: Music, planned: Int, shift: Int) -> List<Beat> {
   var beats = music.beats_between(planned - shift, planned + shift)
   beats.sort_by_int(beat => (beat.time - planned).abs())
@@ -133,12 +188,7 @@ fn Route.cost_to(
   next: Interval?,
   landing: Landing,
 ) -> Cost {
-  var cost = @cost
-  if next is some(cued) and landing != :phrase {
-    cost.missed_phrases += 1
-    if cued.kind == :sprint { cost.missed_sprints += 1 }
-    if landing == :off_beat { cost.missed_beats += 1 }
-  }
+  var cost = if next is some(cued) { @cost.with_cue(cued, landing) } else { @cost }
 
   // A debt is charged again at every cue until it's repaid, and weighs more than the move that
   // would repay it.
