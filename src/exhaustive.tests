@@ -35,7 +35,8 @@ pub fn score(intervals: [Interval], cues: [Beat]) -> Score {
   total
 }
 
-pub fn best_score(class: Class) -> Score {
+// The best score of the sheets that begin with the `fixed` cues.
+pub fn best_score(class: Class, fixed: [Beat] = []) -> Score? {
   beats = model.every_beat(class.songs)
   var choices = List<List<Beat>>(), planned = 0
   for interval in class.intervals {
@@ -43,7 +44,7 @@ pub fn best_score(class: Class) -> Score {
     planned += interval.length
   }
 
-  best_after([], class, choices) else panic("the plan itself is legal")
+  best_after(fixed, class, choices)
 }
 
 // Where the workout put a cue, and every beat in reach, up to the numbers that NOTES.md gives.

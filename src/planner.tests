@@ -164,13 +164,12 @@ test "lands as many sprints and cues on phrases as trying every beat does" {
 fn planned_score(class: Class) -> Score {
   slots = plan(class.intervals, Music(class.songs), class.limits, class.intervals.size - 1)
   expect model.is_legal(class.intervals, [0] + slots.map(slot => slot.end.time), class.limits)
+  exhaustive.score(class.intervals, cues_of(slots, class.songs))
+}
 
-  beats = model.every_beat(class.songs)
-  starts = slots.map(slot => slot.start.time)
-  exhaustive.score(class.intervals, starts.map(time => Beat {
-    time,
-    landing: model.landing(beats, time),
-  }))
+fn cues_of(slots: [Slot], songs: [Song]) -> List<Beat> {
+  beats = model.every_beat(songs)
+  slots.map(slot => Beat { time: slot.start.time, landing: model.landing(beats, slot.start.time) })
 }
 
 // The search may do better, since it also tries a few times between the beats.
@@ -184,7 +183,8 @@ test "no sheet on the beats has more phrases or smaller debts, for any songs and
   var rng = random.new(seed)
   var class = classes.draw(edit rng, interval_count)
   class.limits.shift = min(class.limits.shift, widest_shift)
-  expect planned_score(class) <= exhaustive.best_score(class)
+  best = exhaustive.best_score(class) else panic("the plan itself is legal")
+  expect planned_score(class) <= best
 }
 
 // The search once missed these, as it took debts within the same second to be alike.
@@ -220,4 +220,62 @@ test "finds a phrase, a beat or a smaller debt that only a slightly dearer route
   songs = playlist.parse("title,length,bpm,overlap,phrase,intro\n{rows}")
   class = Class { songs, intervals: read(text), limits }
   expect planned_score(class) == exhaustive.best_score(class)
+}
+
+test "at each cue of a long class, the cues in view repay what's owed as well as any could" (
+  seed: u64,
+) {
+  set_time_limit(120s)
+  var rng = random.new(seed)
+  class = classes.draw(edit rng, 10)
+  music = Music(class.songs)
+  var planner = Planner(class.limits, each(1, 2)), settled = List<Slot>()
+  for i, interval in class.intervals {
+    settled.push(planner.add(interval, music) else continue)
+    cues = cues_of(settled + planner.schedule.pending, class.songs)
+    so_far = Class { ..class, intervals: class.intervals[..i + 1] }
+
+    // After a cue that's between beats, there may be no legal way on that keeps to them.
+    if exhaustive.best_score(so_far, cues[..settled.size]) is some(best) {
+      expect exhaustive.score(so_far.intervals, cues) <= best
+    }
+  }
+}
+
+// These two don't depend on how the search weighs a debt.
+test "a debt that's too large for one interval is repaid by several" {
+  // The climb gains 4 seconds to reach a phrase, and then the music ends. A flat may lose only 2.
+  text = "climb 60; cooldown 60;" + "flat 8; cooldown 60;".repeat(3)
+  slots = plan(read(text), steady(length: 65_000), usual)
+  efforts = slots.filter(slot => model.is_effort(slot.interval.kind))
+  expect efforts.map(slot => slot.length()) == [64_000, 6000, 6000, 8000]
+}
+
+// What's been gained by the total that `kind` counts toward.
+fn gain(slots: [Slot], kind: Kind) -> Int {
+  alike = slots.filter(
+    slot => slot.interval.kind == kind or [slot.interval.kind, kind].all(model.is_effort)
+  )
+  alike.sum(slot => slot.length() - slot.interval.length)
+}
+
+test "whatever a class has borrowed is repaid once no beat is in the way" (seed: u64) {
+  set_time_limit(120s)
+  var rng = random.new(seed)
+  class = classes.draw(edit rng, 6)
+  rounds = 1 + rng.below(8)
+
+  // Twenty minutes outlast any drawn playlist. The rounds have one kind of debt to repay, since two
+  // may rightly be set against each other, and leave a little that isn't worth another move.
+  repaying = each(Kind.flat, Kind.recovery)
+  opening = class.intervals + read("cooldown 20:00 min=1")
+  quiet = read("{repaying.name} 20; cooldown 60 min=1;".repeat(rounds))
+  slots = plan(opening + quiet, Music(class.songs), class.limits, 1 + rng.below(5))
+
+  // Each round can repay as much as both the shift and the flex allow. But if the first one starts
+  // off plan, it may just get back on plan.
+  free_rounds = if slots[opening.size].start.shift() == 0 { rounds } else { rounds - 1 }
+  repayable = free_rounds * min(class.limits.shift, 20_000 * class.limits.flex / 100)
+  borrowed = gain(slots[..opening.size], repaying).abs()
+  expect gain(slots, repaying).abs() <= max(borrowed - repayable, 0)
 }

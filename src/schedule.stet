@@ -21,6 +21,12 @@ pub data Limits {
   flex: Percent,
 }
 
+pub fn Limits.leeway(self, interval: Interval) -> Int { interval.length * @flex / 100 }
+
+pub fn Limits.shortest(self, interval: Interval) -> Int {
+  interval.minimum else max(interval.length - @leeway(interval), 1)
+}
+
 // Where the class stands at a cue. A negative gain is time that's been lost.
 pub data Position { planned: Int = 0, time: Int = 0, effort_gain: Int = 0, recovery_gain: Int = 0 }
 
@@ -43,9 +49,8 @@ pub fn Position.after(self, interval: Interval, time: Int, limits: Limits) -> Po
 
   length = time - @time
   gain = length - interval.length
-  leeway = interval.length * limits.flex / 100
-  if length <= 0 or length < (interval.minimum else interval.length - leeway) { return none }
-  if interval.kind.load == :effort and gain > leeway { return none }
+  if length < limits.shortest(interval) { return none }
+  if interval.kind.load == :effort and gain > limits.leeway(interval) { return none }
 
   var end = Position { ..self, planned: @planned + interval.length, time }
   match interval.kind.load {

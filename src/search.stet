@@ -1,6 +1,6 @@
 // Chooses times for the pending cues. It only proposes them: the schedule decides what's legal.
 import ./music { Beat, Landing, Music }
-import ./schedule { Position, Schedule, Slot }
+import ./schedule { Limits, Position, Schedule, Slot }
 import ./workout { Interval }
 
 // Costs compare field by field, so one more sprint on a phrase outweighs everything below it.
@@ -130,7 +130,7 @@ fn advance(
     invariant every _, found in best { found.is_legal(schedule, index + 1) }
 
     choices.truncate(beat_count)
-    for time in free_times(route.end, interval) {
+    for time in free_times(route.end, interval, schedule.limits) {
       choices.push(Beat { time, landing: music.landing_at(time) })
     }
 
@@ -168,16 +168,22 @@ fn nearby_beats(music: Music, planned: Int, shift: Int) -> List<Beat> {
 }
 
 // The ends that are worth trying where no beat will do: on plan, after the planned length, and
-// after the length that repays what this kind of interval owes.
-fn free_times(start: Position, interval: Interval) -> List<Int> {
+// after the length that repays what this kind of interval owes, or as much as the limits allow.
+fn free_times(start: Position, interval: Interval, limits: Limits) -> List<Int> {
   gained = match interval.kind.load {
     :effort => start.effort_gain
     :recovery => start.recovery_gain
     :easy => 0
   }
 
-  unchanged = start.time + interval.length
-  [start.planned + interval.length, unchanged, unchanged - gained]
+  var repaying = max(interval.length - gained, limits.shortest(interval))
+  if interval.kind.load == :effort {
+    repaying = min(repaying, interval.length + limits.leeway(interval))
+  }
+
+  planned = start.planned + interval.length
+  repaid = (start.time + repaying).clamp(planned - limits.shift, planned + limits.shift)
+  [planned, start.time + interval.length, repaid]
 }
 
 // The cost of this route if `interval` follows it, up to the cue for `next`.
