@@ -270,6 +270,28 @@ test "each limit has its option" with scenarios {
   })
 }
 
+test "each default limit lets a cue just reach a phrase, and go no further" with scenarios {
+  (options, reaching, falling_short) = each(
+    ("", "warmup 90", "warmup 89.999"),
+    ("--max-shift 30", "flat 90", "flat 89.999"),
+    ("--max-shift 30 --max-drift 30", "flat 80", "flat 79.999"),
+  )
+
+  with_tool(() => {
+    write_file("songs", "title,length,bpm,overlap,phrase\nGaroa,5:00,60,0,100")
+    for (first, hits) in [(reaching, 2), (falling_short, 1)] {
+      outcome = run_command("songs {options}", input: "{first}\ncooldown 200")
+      expect outcome.stdout.contains("All cues  {hits} of 2")
+    }
+  })
+}
+
+test "the default lookahead is four cues" with scenarios {
+  with_tool(() => {
+    expect run_command("songs", input: "flat 16\n".repeat(5) + "jog").stdout.count("flat") == 1
+  })
+}
+
 test "an interval is printed once the lookahead has been read, and not before" with scenarios {
   with_tool(() => {
     process = start_command("songs --lookahead 2")

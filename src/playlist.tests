@@ -19,6 +19,13 @@ test "reads a Brazilian spreadsheet's export, with its columns in any order" {
     == [Song { title: "Garoa", length: 180_000, tempo: 127_500, overlap: 2500 }]
 }
 
+test "accepts a song that's exactly at each limit" {
+  expect parse(header + "a,60,20,10,1,49.999\n,10,400,0,9999,0") == [
+    Song { title: "a", length: 60_000, tempo: 20_000, overlap: 10_000, phrase: 1, intro: 49_999 },
+    Song { title: "", length: 10_000, tempo: 400_000, phrase: 9999 },
+  ]
+}
+
 test "refuses a missing or unknown column" {
   text = each("", "title,length,bpm\n", "title,length,bpm,overlap,phrase,into\n")
   expect parse(text) fails BadRow { line: 1, mistake: :bad_header }
@@ -32,10 +39,12 @@ test "names each mistake and its line" {
   (row, mistake) = each(
     ("b,,120,0,32,0", Mistake.bad_length),
     ("b,0,120,0,32,0", Mistake.bad_length),
+    ("b,60,,0,32,0", Mistake.bad_tempo),
     ("b,60,19.999,0,32,0", Mistake.bad_tempo),
     ("b,60,400.001,0,32,0", Mistake.bad_tempo),
     ("b,60,120,-1,32,0", Mistake.bad_overlap),
     ("b,60,120,0,0,0", Mistake.bad_phrase),
+    ("b,60,120,0,10000,0", Mistake.bad_phrase),
     ("b,60,120,0,32,x", Mistake.bad_intro),
     ("b,60,120,40,32,20", Mistake.nothing_left),
     ("b,9.999,120,0,32,0", Mistake.buried),

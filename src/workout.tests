@@ -13,6 +13,11 @@ test "a minimum may be the whole length" {
   expect parse_line("recovery 20 min=20")?.minimum == 20_000
 }
 
+test "a range may be one speed, or all of them" {
+  expect parse_line("flat 20 rpm=90-90")?.rpm == RpmRange { low: 90, high: 90 }
+  expect parse_line("flat 20 rpm=1-999")?.rpm == RpmRange { low: 1, high: 999 }
+}
+
 test "skips blank lines and comments" {
   expect parse_line(each("", " \t", "# sprint 30", "  #")) is none
 }
