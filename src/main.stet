@@ -38,7 +38,7 @@ const exit_bad_input: u8 = 1
 const exit_unreadable: u8 = 2
 const exit_output_lost: u8 = 3
 
-type Failure { exit_code: u8, message: Text }
+type Failure { exit_code: u8, message: Text } where exit_code != 0
 
 fn bad_input(source: Str, problem: Str) -> Failure {
   Failure { exit_code: exit_bad_input, message: "{source}: {problem}" }
