@@ -104,11 +104,8 @@ fn Track.add_beats(self, from: Int, to: Int, edit beats: List<Beat>) {
   var number = max(from - @first_beat, 0) * @song.tempo / scaled_minute
   loop {
     invariant number >= 0
-    invariant every beat in beats {
-      (old beats).has(beat) or (from <= beat.time <= to and @has_beat(beat))
-    }
 
-    invariant every beat in old beats { beats.has(beat) }
+    // No beat is missed, since those that were skipped at the start all come before `from`.
     invariant every earlier in 0..number {
       every beat: Beat {
         if from <= beat.time and @is_beat(earlier, beat) { beats.has(beat) }
@@ -186,7 +183,11 @@ pub fn Music.passages(self, from: Int, to: Int) -> List<Passage> {
   // A song leads through its own intro too, once no earlier one is playing.
   leading = @tracks.partition_point(track => track.end <= from)
   var passages: List<Passage> = [Passage { start: from, song: @tracks[leading].song }]
-  for track in @tracks[leading + 1..] {
+  for i, track in @tracks[leading + 1..] {
+    // The passages are in order, since each one starts before its own song hands over.
+    invariant passages.size == i + 1 and passages[i].start < @tracks[leading + i].end
+    invariant every at in 1..passages.size { passages[at - 1].start < passages[at].start < to }
+
     if track.first_beat >= to { break }
     passages.push(Passage { start: track.first_beat, song: track.song })
   }

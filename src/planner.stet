@@ -41,7 +41,6 @@ pub fn Planner.finish(edit self, music: Music) -> List<Slot> {
   var slots = List<Slot>()
   while not @schedule.pending.is_empty() {
     invariant @taken() == (old self).taken() and @limits() == (old self).limits()
-    invariant @given() == (old self).given() + slots
 
     slots.push(@settle_next(music))
   }

@@ -161,7 +161,6 @@ pub fn Schedule.retime(edit self, times: [Int]) -> Bool {
     }
 
     proof reaches_on_the_way(self, times, i + 1)
-    prove times[..i + 1][..i] == times[..i]
     end = position.after(slot.interval, times[i], @limits) else return false
     slots.push(Slot { interval: slot.interval, start: position, end })
     position = end

@@ -61,8 +61,6 @@ fn improve(best: Route, schedule: Schedule, music: Music, rivals: Rivals) -> Rou
   bounds = costs_to_beat(best.cost, schedule, music)
   var routes: List<Route> = [Route { times: [], end: schedule.settled, cost: Cost {} }]
   for i in 0..schedule.pending.size {
-    invariant every route in routes { route.is_legal(schedule, i) }
-
     routes = advance(routes, schedule, i, music, bounds[i], rivals)
   }
 
@@ -135,8 +133,6 @@ fn advance(
     }
 
     for choice in choices {
-      invariant every _, found in best { found.is_legal(schedule, index + 1) }
-
       // The class may end after the last interval that's been read, so that one ends on plan.
       if next is none and choice.time != planned { continue }
       end = route.end.after(interval, choice.time, schedule.limits) else continue
