@@ -31,6 +31,7 @@ None.
 - Within the limits, the search wants first the most sprints on phrase starts, then the most cues of
   any kind on them, then the most on beats, and then the smallest debts, changes and moves. So a debt
   may be left unpaid at the end of the class, within the allowed drift.
+- A debt that's more than the shift or the flex lets one interval repay may be repaid in parts.
 - The first cue stays at 0:00, even if the first song has an intro.
 - A cue moves only if the intervals in the lookahead can get back on plan, since the class may end
   at any line.
