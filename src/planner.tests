@@ -63,6 +63,22 @@ test "with no flex, a sprint moves whole" {
   expect ends(text, steady(), Limits { ..usual, flex: 0 }) == [64_000, 84_123, 140_123]
 }
 
+test "a cue goes between two beats if that's the only way to start a sprint on a phrase" {
+  // Phrases start every 15 seconds. The flat can't change its length, and no beat is 40 seconds
+  // before a phrase.
+  music = Music([Song { title: "", length: 600_000, tempo: 128_000 }])
+  limits = each(Limits { ..usual, drift: 0 }, Limits { ..usual, flex: 0 })
+  expect ends("warmup 62; flat 40; sprint 30; cooldown 60", music, limits)
+    == [65_000, 105_000, 135_000, 192_000]
+}
+
+test "with the usual limits too, a sprint gets a phrase that no beat leads to" {
+  // For the phrase at 1:00, the recovery has to start from 0:19.800 to 0:20, between two beats.
+  music = Music([Song { title: "", length: 600_000, tempo: 128_000, phrase: 64 }])
+  expect ends("warmup 29.8 min=10; recovery 40 min=40; sprint 30; cooldown 60", music)
+    == [20_000, 60_000, 90_000, 159_800]
+}
+
 test "after the music has ended, debts are still repaid" {
   text = "warmup 32; sprint 30; recovery 60; sprint 30; cooldown 60"
   expect plan(read(text), steady(length: 70_000), usual).last()?.end.effort_gain == 0
