@@ -7,6 +7,17 @@ import ./workout { Interval, Kind, RpmRange }
 
 pub const usual = Limits { shift: 10_000, drift: 10_000, flex: 25 }
 
+const kinds: List<Kind> = [
+  :warmup,
+  :flat,
+  :climb,
+  :sprint,
+  :sprint,
+  :recovery,
+  :recovery,
+  :cooldown,
+]
+
 pub data Class { songs: List<Song>, intervals: List<Interval>, limits: Limits }
 
 // The songs are short, so that most classes cross several, and some outlast them. Half the classes
@@ -40,7 +51,6 @@ fn draw_song(edit rng: Rng, position: Int, grain: Int) -> Song {
 }
 
 fn draw_interval(edit rng: Rng, position: Int, grain: Int) -> Interval {
-  kinds: List<Kind> = [:warmup, :flat, :climb, :sprint, :sprint, :recovery, :recovery, :cooldown]
   length = between(edit rng, 5000, 60_000, grain)
   minimum = length - between(edit rng, 0, if rng.below(2) == 0 { 2000 } else { length - 1 }, grain)
   low = between(edit rng, 30, 130)
@@ -52,6 +62,23 @@ fn draw_interval(edit rng: Rng, position: Int, grain: Int) -> Interval {
     rpm: if rng.below(3) == 0 { range } else { none },
     label: "Cue {position}",
   }
+}
+
+// A class of a few milliseconds, so that a test can try every time that there is. Each song only
+// lasts for its first beat, which starts a phrase.
+pub fn draw_tiny(edit rng: Rng, interval_count: Int) -> Class {
+  songs = List.filled_by(2 * interval_count, _ => {
+    Song { title: "", length: between(edit rng, 1, 14), tempo: 120_000 }
+  })
+
+  intervals = List.filled_by(interval_count, _ => {
+    length = between(edit rng, 1, 12)
+    minimum = if rng.below(2) == 0 { max(length - rng.below(4), 1) } else { none }
+    Interval { kind: kinds[rng.below(kinds.size)], length, minimum }
+  })
+
+  limits = Limits { shift: rng.below(5), drift: rng.below(5), flex: rng.below(101) }
+  Class { songs, intervals, limits }
 }
 
 pub fn Class.playlist_file(self) -> Text {

@@ -203,6 +203,24 @@ test "no sheet on the beats has more phrases or smaller debts, for any songs and
   expect planned_score(class) <= best
 }
 
+test "the cues in view only miss a phrase if no legal times at all would do better" (seed: u64) {
+  set_time_limit(120s)
+  var rng = random.new(seed)
+  class = classes.draw_tiny(edit rng, 12)
+  music = Music(class.songs)
+  beats = model.every_beat(class.songs)
+  var planner = Planner(class.limits, each(1..=4))
+  var settled: List<Int> = [0]
+  for i, interval in class.intervals {
+    slot = planner.add(interval, music) else continue
+    times = settled + planner.schedule.pending.map(pending => pending.start.time)
+    so_far = Class { ..class, intervals: class.intervals[..i + 1] }
+    expect exhaustive.misses(so_far.intervals, times, beats)
+      == exhaustive.fewest_misses(so_far, settled, beats)
+    settled.push(slot.end.time)
+  }
+}
+
 // The search once missed these, as it took debts within the same second to be alike.
 test "finds a phrase, a beat or a smaller debt that only a slightly dearer route leads to" {
   (rows, text, limits) = each(
