@@ -68,7 +68,7 @@ test "a cue goes between two beats if that's the only way to start a sprint on a
   // before a phrase.
   music = Music([Song { title: "", length: 600_000, tempo: 128_000 }])
   limits = each(Limits { ..usual, drift: 0 }, Limits { ..usual, flex: 0 })
-  expect ends("warmup 62; flat 40; sprint 30; cooldown 60", music, limits)
+  expect ends("warmup 62; flat 40; sprint 30; cooldown 60 min=30", music, limits)
     == [65_000, 105_000, 135_000, 192_000]
 }
 
@@ -172,8 +172,13 @@ test "lands as many sprints and cues on phrases as trying every beat does" {
 
   phrase = 8 + rng.below(20)
   music = Music([Song { title: "", length: 600_000, tempo: 60_000, phrase }])
-  starts = plan(intervals, music, usual).map(slot => slot.start.time)
-  expect score(intervals, starts, 1000 * phrase) == best_score(intervals, [0], 1000 * phrase)
+  times = [0] + plan(intervals, music, usual).map(slot => slot.end.time)
+  expect model.is_legal(intervals, times, usual)
+
+  // It can only do better by putting a cue between two beats.
+  best = best_score(intervals, [0], 1000 * phrase) else panic("the plan itself is legal")
+  found = score(intervals, times, 1000 * phrase)
+  expect found == best or (found > best and times.any(time => time % 1000 != 0))
 }
 
 // Plans the class with all of it in view, and scores the result by the model's beats.

@@ -2,6 +2,7 @@
 import ./music { Beat, Landing, Music }
 import ./schedule { Limits, Position, Schedule, Slot }
 import ./workout { Interval }
+import ./zone { Zone }
 
 // Costs compare field by field, so one more sprint on a phrase outweighs everything below it.
 data Cost {
@@ -29,6 +30,7 @@ spec fn Route.is_legal(self, schedule: Schedule, count: Int) -> Bool {
 const phrases_tried = 16
 const beats_tried = 64
 const routes_kept = 10_000
+const aims_kept = 200
 
 // Returns an end for each pending interval. They stay as they are unless it finds a cheaper route.
 pub fn best_times(schedule: Schedule, music: Music) -> List<Int> {
@@ -46,22 +48,89 @@ pub fn best_times(schedule: Schedule, music: Music) -> List<Int> {
 
   // The first pass finds a good route quickly, so that the second can drop most others early.
   good = improve(current, schedule, music, :same_time)
-  improve(good, schedule, music, :same_time_and_debts).times
+  best = improve(good, schedule, music, :same_time_and_debts)
+
+  // Those passes try few times between the beats, and a phrase may need an earlier cue to be there.
+  zones = zones_for_more_phrases(best.cost, schedule, music) else return best.times
+  improve(best, schedule, music, :same_time, zones).times
 }
+
+// A choice of phrase starts for some of the last few cues, with the zone that each of those cues
+// has to be in to reach them. The latest comes first, after the zone for the end of the class.
+data Aim { zones: List<Zone>, cost: Cost }
+
+fn Aim.earliest(self) -> Zone { @zones[@zones.size - 1] }
+
+// Looks among all legal times for a way to miss fewer phrases than `found` does. Returns the zone
+// that each pending interval then has to end in.
+fn zones_for_more_phrases(found: Cost, schedule: Schedule, music: Music) -> List<Zone>? {
+  limits = schedule.limits
+  var bound = found
+  for i in 1..schedule.pending.size {
+    bound.subtract(least_cost(schedule.pending[i], music, limits.shift))
+  }
+
+  var aims: List<Aim> = [Aim { zones: [Zone.on_plan(limits)], cost: Cost {} }]
+  for i in reverse 1..schedule.pending.size {
+    aims = step_back(aims, schedule.pending[i], limits, music, bound)
+  }
+
+  first = try schedule.pending.first()
+  reached =
+    try aims.first_where(aim => aim.earliest().before(first.interval, limits).has(schedule.settled))
+  reached.zones.reversed()
+}
+
+// Extends the aims by the slot's cue, which takes a phrase start or is left free, and returns the
+// cheapest first. Like `bound`, their costs leave out the cues that have no phrase in reach.
+fn step_back(aims: [Aim], slot: Slot, limits: Limits, music: Music, bound: Cost) -> List<Aim> {
+  planned = slot.start.planned
+  phrases = nearby_beats(music, planned, limits.shift).filter(beat => beat.landing == :phrase)
+  var extended = List<Aim>()
+  for aim in aims {
+    free = aim.earliest().before(slot.interval, limits)
+    missed = if phrases.is_empty() { aim.cost } else { aim.cost.with_cue(slot.interval, :beat) }
+    extended.push(Aim { zones: aim.zones + [free], cost: missed })
+    for phrase in phrases {
+      shift = phrase.time - planned
+      on_phrase = free.with_shift(shift) else continue
+      cost = Cost { ..aim.cost, strain: aim.cost.strain + shift.pow(2) }
+      extended.push(Aim { zones: aim.zones + [on_phrase], cost })
+    }
+  }
+
+  extended.sort_by(aim => aim.cost)
+  var kept = List<Aim>()
+  for aim in take extended {
+    if kept.size == aims_kept or aim.cost.misses() >= bound.misses() { break }
+    if not kept.any(cheaper => cheaper.earliest().covers(aim.earliest())) { kept.push(aim) }
+  }
+
+  kept
+}
+
+fn Cost.misses(self) -> (Int, Int) { (@missed_sprints, @missed_phrases) }
 
 // Which routes compete, so that only the cheapest goes on. Routes with the same time and debts have
 // the same choices ahead. If their debts differ at all, the dearer may be the only way to a phrase.
 type Rivals = same_time | same_time_and_debts
 
-// Returns `best` unless it finds a cheaper route.
-fn improve(best: Route, schedule: Schedule, music: Music, rivals: Rivals) -> Route {
+// Returns `best` unless it finds a cheaper route. If there are `zones`, each interval ends in its
+// own.
+fn improve(
+  best: Route,
+  schedule: Schedule,
+  music: Music,
+  rivals: Rivals,
+  zones: [Zone] = [],
+) -> Route {
   proved require best.is_legal(schedule, schedule.pending.size)
   claim result.is_legal(schedule, schedule.pending.size)
 
   bounds = costs_to_beat(best.cost, schedule, music)
   var routes: List<Route> = [Route { times: [], end: schedule.settled, cost: Cost {} }]
   for i in 0..schedule.pending.size {
-    routes = advance(routes, schedule, i, music, bounds[i], rivals)
+    routes = advance(routes, schedule, i, music, bounds[i], rivals, zones.get(i))
   }
 
   routes.first() else best
@@ -113,6 +182,7 @@ fn advance(
   music: Music,
   cost_to_beat: Cost,
   rivals: Rivals,
+  zone: Zone?,
 ) -> List<Route> {
   proved require every route in routes { route.is_legal(schedule, index) }
   claim every route in result { route.is_legal(schedule, index + 1) }
@@ -127,12 +197,16 @@ fn advance(
   for route in routes {
     invariant every _, found in best { found.is_legal(schedule, index + 1) }
 
+    (earliest, latest) = zone?.ends(route.end, interval) else (Int.min_value(), Int.max_value())
     choices.truncate(beat_count)
-    for time in free_times(route.end, interval, schedule.limits) {
+    for wanted in free_times(route.end, interval, schedule.limits) {
+      time = wanted.clamp(earliest, latest)
       choices.push(Beat { time, landing: music.landing_at(time) })
     }
 
     for choice in choices {
+      if not (earliest <= choice.time <= latest) { continue }
+
       // The class may end after the last interval that's been read, so that one ends on plan.
       if next is none and choice.time != planned { continue }
       end = route.end.after(interval, choice.time, schedule.limits) else continue
