@@ -64,20 +64,20 @@ fn draw_interval(edit rng: Rng, position: Int, grain: Int) -> Interval {
   }
 }
 
-// A class of a few milliseconds, so that a test can try every time that there is. Each song only
-// lasts for its first beat, which starts a phrase.
-pub fn draw_tiny(edit rng: Rng, interval_count: Int) -> Class {
+// A class whose times are a few grains each, so that a test can try them all. With a grain of a
+// millisecond, each song only lasts for its first beat. With a second, a beat is three grains.
+pub fn draw_tiny(edit rng: Rng, interval_count: Int, grain: Int) -> Class {
   songs = List.filled_by(2 * interval_count, _ => {
-    Song { title: "", length: between(edit rng, 1, 14), tempo: 120_000 }
+    Song { title: "", length: grain * between(edit rng, 1, 14), tempo: 20_000 }
   })
 
   intervals = List.filled_by(interval_count, _ => {
-    length = between(edit rng, 1, 12)
-    minimum = if rng.below(2) == 0 { max(length - rng.below(4), 1) } else { none }
+    length = grain * between(edit rng, 1, 12)
+    minimum = if rng.below(2) == 0 { max(length - grain * rng.below(4), grain) } else { none }
     Interval { kind: kinds[rng.below(kinds.size)], length, minimum }
   })
 
-  limits = Limits { shift: rng.below(5), drift: rng.below(5), flex: rng.below(101) }
+  limits = Limits { shift: grain * rng.below(5), drift: grain * rng.below(5), flex: rng.below(101) }
   Class { songs, intervals, limits }
 }
 

@@ -74,21 +74,19 @@ fn best_after(cues: [Beat], class: Class, choices: [List<Beat>]) -> Score? {
   choices[cues.size].filter_map(cue => best_after(cues + [cue], class, choices)).min()
 }
 
-// How many sprints, and how many cues of any kind, aren't on a phrase start.
-pub fn misses(intervals: [Interval], times: [Int], beats: [Beat]) -> (Int, Int) {
-  total = score(intervals, times.map(time => Beat { time, landing: model.landing(beats, time) }))
-  (total.sprints_off_phrase, total.cues_off_phrase)
+// The score of a sheet with these times, leaving out its strain.
+pub fn misses(intervals: [Interval], times: [Int], beats: [Beat]) -> Score {
+  cues = times.map(time => Beat { time, landing: model.landing(beats, time) })
+  Score { ..score(intervals, cues), strain: 0 }
 }
 
-// The fewest misses of any sheet that begins with these times. It tries every millisecond, so it
-// shares none of the search's ideas about which times are worth trying.
-pub fn fewest_misses(class: Class, times: [Int], beats: [Beat]) -> (Int, Int)? {
+// The fewest misses of any sheet that begins with these times. It tries moving each cue by every
+// number of grains, so it shares none of the search's ideas about which times are worth trying.
+pub fn fewest_misses(class: Class, times: [Int], beats: [Beat], grain: Int) -> Score? {
   if not model.is_legal(class.intervals, times, class.limits) { return none }
   if times.size > class.intervals.size { return misses(class.intervals, times, beats) }
   planned = class.intervals[..times.size].sum(interval => Int(interval.length))
-  reach = if times.size == class.intervals.size { 0 } else { class.limits.shift }
-  List
-    .filled_by(2 * reach + 1, i => planned - reach + i)
-    .filter_map(time => fewest_misses(class, times + [time], beats))
-    .min()
+  reach = if times.size == class.intervals.size { 0 } else { class.limits.shift / grain }
+  choices = List.filled_by(2 * reach + 1, i => planned + grain * (i - reach))
+  choices.filter_map(time => fewest_misses(class, times + [time], beats, grain)).min()
 }

@@ -79,6 +79,13 @@ test "with the usual limits too, a sprint gets a phrase that no beat leads to" {
     == [20_000, 60_000, 90_000, 159_800]
 }
 
+test "a cue goes between two beats if that's the only way to put a later one on a beat" {
+  // A beat is a second, and the only one in reach of a cue is at 1:01.
+  music = Music([Song { title: "", length: 600_000, tempo: 60_000 }])
+  limits = Limits { ..usual, shift: 300, drift: 0 }
+  expect ends("warmup 20.4; flat 40.4; cooldown 60", music, limits) == [20_600, 61_000, 120_800]
+}
+
 test "after the music has ended, debts are still repaid" {
   text = "warmup 32; sprint 30; recovery 60; sprint 30; cooldown 60"
   expect plan(read(text), steady(length: 70_000), usual).last()?.end.effort_gain == 0
@@ -208,10 +215,11 @@ test "no sheet on the beats has more phrases or smaller debts, for any songs and
   expect planned_score(class) <= best
 }
 
-test "the cues in view only miss a phrase if no legal times at all would do better" (seed: u64) {
+test "the cues in view only miss a phrase or a beat if no legal times would do better" (seed: u64) {
   set_time_limit(120s)
   var rng = random.new(seed)
-  class = classes.draw_tiny(edit rng, 12)
+  grain = each(1, 1000)
+  class = classes.draw_tiny(edit rng, 12, grain)
   music = Music(class.songs)
   beats = model.every_beat(class.songs)
   var planner = Planner(class.limits, each(1..=4))
@@ -220,8 +228,15 @@ test "the cues in view only miss a phrase if no legal times at all would do bett
     slot = planner.add(interval, music) else continue
     times = settled + planner.schedule.pending.map(pending => pending.start.time)
     so_far = Class { ..class, intervals: class.intervals[..i + 1] }
-    expect exhaustive.misses(so_far.intervals, times, beats)
-      == exhaustive.fewest_misses(so_far, settled, beats)
+    found = exhaustive.misses(so_far.intervals, times, beats)
+
+    // With whole seconds, the search may use a time that's between them.
+    if exhaustive.fewest_misses(so_far, settled, beats, grain) is some(fewest) {
+      expect found == fewest or (grain > 1 and found < fewest)
+    } else {
+      expect grain > 1
+    }
+
     settled.push(slot.end.time)
   }
 }
