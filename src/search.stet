@@ -48,68 +48,20 @@ pub fn best_times(schedule: Schedule, music: Music) -> List<Int> {
 
   // The first pass finds a good route quickly, so that the second can drop most others early.
   good = improve(current, schedule, music, :same_time)
-  best = improve(good, schedule, music, :same_time_and_debts)
+  var best = improve(good, schedule, music, :same_time_and_debts)
 
-  // Those passes try few times between the beats, and a phrase may need an earlier cue to be there.
-  zones = zones_for_more_phrases(best.cost, schedule, music) else return best.times
-  improve(best, schedule, music, :same_time, zones).times
+  // Those passes try few times between the beats, and one cue may have to be there for another to
+  // reach a phrase or a beat. Phrases get a pass of their own, so that beats can't crowd them out.
+  for target in Target.all {
+    invariant best.is_legal(schedule, schedule.pending.size)
+
+    if target == :beats and best.cost.missed_beats == 0 { continue }
+    zones = zones_to_miss_fewer(target, best.cost, schedule, music) else continue
+    best = improve(best, schedule, music, :same_time, zones)
+  }
+
+  best.times
 }
-
-// A choice of phrase starts for some of the last few cues, with the zone that each of those cues
-// has to be in to reach them. The latest comes first, after the zone for the end of the class.
-data Aim { zones: List<Zone>, cost: Cost }
-
-fn Aim.earliest(self) -> Zone { @zones[@zones.size - 1] }
-
-// Looks among all legal times for a way to miss fewer phrases than `found` does. Returns the zone
-// that each pending interval then has to end in.
-fn zones_for_more_phrases(found: Cost, schedule: Schedule, music: Music) -> List<Zone>? {
-  limits = schedule.limits
-  var bound = found
-  for i in 1..schedule.pending.size {
-    bound.subtract(least_cost(schedule.pending[i], music, limits.shift))
-  }
-
-  var aims: List<Aim> = [Aim { zones: [Zone.on_plan(limits)], cost: Cost {} }]
-  for i in reverse 1..schedule.pending.size {
-    aims = step_back(aims, schedule.pending[i], limits, music, bound)
-  }
-
-  first = try schedule.pending.first()
-  reached =
-    try aims.first_where(aim => aim.earliest().before(first.interval, limits).has(schedule.settled))
-  reached.zones.reversed()
-}
-
-// Extends the aims by the slot's cue, which takes a phrase start or is left free, and returns the
-// cheapest first. Like `bound`, their costs leave out the cues that have no phrase in reach.
-fn step_back(aims: [Aim], slot: Slot, limits: Limits, music: Music, bound: Cost) -> List<Aim> {
-  planned = slot.start.planned
-  phrases = nearby_beats(music, planned, limits.shift).filter(beat => beat.landing == :phrase)
-  var extended = List<Aim>()
-  for aim in aims {
-    free = aim.earliest().before(slot.interval, limits)
-    missed = if phrases.is_empty() { aim.cost } else { aim.cost.with_cue(slot.interval, :beat) }
-    extended.push(Aim { zones: aim.zones + [free], cost: missed })
-    for phrase in phrases {
-      shift = phrase.time - planned
-      on_phrase = free.with_shift(shift) else continue
-      cost = Cost { ..aim.cost, strain: aim.cost.strain + shift.pow(2) }
-      extended.push(Aim { zones: aim.zones + [on_phrase], cost })
-    }
-  }
-
-  extended.sort_by(aim => aim.cost)
-  var kept = List<Aim>()
-  for aim in take extended {
-    if kept.size == aims_kept or aim.cost.misses() >= bound.misses() { break }
-    if not kept.any(cheaper => cheaper.earliest().covers(aim.earliest())) { kept.push(aim) }
-  }
-
-  kept
-}
-
-fn Cost.misses(self) -> (Int, Int) { (@missed_sprints, @missed_phrases) }
 
 // Which routes compete, so that only the cheapest goes on. Routes with the same time and debts have
 // the same choices ahead. If their debts differ at all, the dearer may be the only way to a phrase.
@@ -276,4 +228,82 @@ fn Route.cost_to(
 
 fn Route.extended(take self, end: Position, cost: Cost) -> Route {
   Route { times: @times + [end.time], end, cost }
+}
+
+// What a cue may aim for. Beats include phrase starts.
+type Target = phrases | beats
+
+fn Cost.misses(self, target: Target) -> (Int, Int, Int) {
+  (@missed_sprints, @missed_phrases, if target == :beats { @missed_beats } else { 0 })
+}
+
+// A choice of beats for some of the last few cues, as the zone that each of those cues has to be in
+// to reach them. The zones run backward, from the end of the last interval.
+data Aim { zones: List<Zone>, cost: Cost }
+
+fn Aim.earliest(self) -> Zone { @zones[@zones.size - 1] }
+
+// Looks among all legal times for a way to miss fewer targets than `found` does. Returns the zone
+// that each pending interval then has to end in.
+fn zones_to_miss_fewer(
+  target: Target,
+  found: Cost,
+  schedule: Schedule,
+  music: Music,
+) -> List<Zone>? {
+  limits = schedule.limits
+  var aims: List<Aim> = [Aim { zones: [Zone.on_plan(limits)], cost: Cost {} }]
+  for i in reverse 1..schedule.pending.size {
+    slot = schedule.pending[i]
+    var beats = nearby_beats(music, slot.start.planned, limits.shift)
+    if target == :phrases { beats.retain(beat => beat.landing == :phrase) }
+
+    // The bound leaves room for the least that each earlier cue can cost.
+    var bound = found
+    for earlier in schedule.pending[1..i] {
+      bound.subtract(least_cost(earlier, music, limits.shift))
+    }
+
+    aims = aims.flat_map(aim => aim.stepped_back(slot, beats, limits))
+    aims.retain(aim => aim.cost.misses(target) < bound.misses(target))
+    aims = worth_keeping(aims)
+    if aims.is_empty() { return none }
+  }
+
+  first = try schedule.pending.first()
+  for aim in aims {
+    start = aim.earliest().before(first.interval, limits)
+    if start.has(schedule.settled) { return aim.zones.reversed() }
+  }
+
+  none
+}
+
+// The ways to add the slot's cue, which takes one of the beats or is left free.
+fn Aim.stepped_back(self, slot: Slot, beats: [Beat], limits: Limits) -> List<Aim> {
+  free = @earliest().before(slot.interval, limits)
+  var aims: List<Aim> = [
+    Aim { zones: @zones + [free], cost: @cost.with_cue(slot.interval, :off_beat) },
+  ]
+  for beat in beats {
+    shift = beat.time - slot.start.planned
+    on_beat = free.with_shift(shift) else continue
+    var cost = @cost.with_cue(slot.interval, beat.landing)
+    cost.strain += shift.pow(2)
+    aims.push(Aim { zones: @zones + [on_beat], cost })
+  }
+
+  aims
+}
+
+// Returns the cheapest first, and drops an aim if a cheaper one can start anywhere that it can.
+fn worth_keeping(take aims: List<Aim>) -> List<Aim> {
+  aims.sort_by(aim => aim.cost)
+  var kept = List<Aim>()
+  for aim in take aims {
+    if kept.size == aims_kept { break }
+    if not kept.any(cheaper => cheaper.earliest().covers(aim.earliest())) { kept.push(aim) }
+  }
+
+  kept
 }
