@@ -61,6 +61,14 @@ test "reads a workout that was saved on Windows" with scenarios {
   })
 }
 
+test "a workout whose lines end in a lone CR isn't taken for one interval" with scenarios {
+  with_tool(() => {
+    outcome = run_command("songs", input: "warmup 1:00\rsprint 0:30\rcooldown 0:30\r")
+    expect outcome.stdout == "" and outcome.exit_code == 1
+    expect outcome.stderr.contains("line 1: expected lines that end in LF or CR LF")
+  })
+}
+
 // Expects the whole sheet for these rows of a playlist, and a workout.
 fn expect_sheet(rows: Str, workout: Str, options: Str, sheet: Str) {
   with_tool(() => {
