@@ -69,6 +69,26 @@ test "a workout whose lines end in a lone CR isn't taken for one interval" with 
   })
 }
 
+// These are all the ways that Unicode has to end a line.
+test "however a line ends, the next one is read or the workout is refused" (seed: u64)
+    with scenarios {
+  set_time_limit(120s)
+  ending = each("\n", "\r\n", "\r", "\u{b}", "\u{c}", "\u{85}", "\u{2028}", "\u{2029}")
+  var rng = random.new(seed)
+  var lines = classes.draw(edit rng, 3).workout_file().lines().map(line => "{line}")
+  lines.insert(rng.below(4), "# A comment")
+  cut = 1 + rng.below(3)
+  written = lines[..cut].join("\n") + ending + lines[cut..].join("\n")
+  with_tool(() => {
+    expect run_command("songs", input: written)
+      == if ending.ends_with("\n") {
+        CommandResult { stdout: run_command("songs", input: lines.join("\n")).stdout }
+      } else {
+        refusal(1, "standard input: line {cut}: expected lines that end in LF or CR LF")
+      }
+  })
+}
+
 // Expects the whole sheet for these rows of a playlist, and a workout.
 fn expect_sheet(rows: Str, workout: Str, options: Str, sheet: Str) {
   with_tool(() => {
