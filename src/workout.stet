@@ -29,6 +29,7 @@ pub data Interval {
 
 pub table Mistake | message: Str {
   not_utf8        | "the line isn't UTF-8"
+  bad_line_ending | "expected lines that end in LF or CR LF"
   bad_kind        | "expected warmup, flat, climb, sprint, recovery or cooldown"
   bad_length      | "expected a length such as 0:30, above zero and at most 24 hours"
   bad_minimum     | "expected a minimum such as min=0:45, above zero"
@@ -39,8 +40,12 @@ pub table Mistake | message: Str {
 
 // Returns none for a blank line or a comment.
 pub fn parse_line(line: [u8]) -> Interval? {
-  text = line.utf8() else fail Mistake.not_utf8
-  words = unicode.trim(text).words().list()
+  text = unicode.trim(line.utf8() else fail Mistake.not_utf8)
+
+  // The intervals after any other line break would be lost in this line's label or comment.
+  if text.chars.any(is_line_break) { fail Mistake.bad_line_ending }
+
+  words = text.words().list()
   if words.is_empty() or words[0].starts_with("#") { return none }
 
   kind = Kind.from_name(words[0].lower_ascii()) else fail Mistake.bad_kind
@@ -61,6 +66,10 @@ pub fn parse_line(line: [u8]) -> Interval? {
 
   if minimum is some(shortest) and shortest > length { fail Mistake.long_minimum }
   Interval { kind, length, minimum, rpm, label: label.join(" ") }
+}
+
+fn is_line_break(char: Char) -> Bool {
+  char is '\n' | '\r' | '\u{b}' | '\u{c}' | '\u{85}' | '\u{2028}' | '\u{2029}'
 }
 
 fn parse_length(text: Str) -> Length? { Length.of(try clock.parse(text)) }
