@@ -35,6 +35,22 @@ test "refuses a playlist with no songs" {
   expect parse(header) fails BadRow { mistake: :no_songs, .. }
 }
 
+test "a mistake in the heading names the heading's line" {
+  expect parse("\n\ntitle,length\n") fails BadRow { line: 3, mistake: :bad_header }
+  expect parse("\n\n" + header) fails BadRow { line: 3, mistake: :no_songs }
+}
+
+test "a good playlist isn't refused for a blank line" {
+  text = each(
+    " \ntitle,length,bpm,overlap,phrase\na,60,120,,\n",
+    ",,,,\ntitle,length,bpm,overlap,phrase\na,60,120,,\n",
+    "title,length,bpm,overlap,phrase\na,60,120,,\n \n",
+    "\u{feff}\r\ntitle;length;bpm;overlap;phrase\r\na;60;120;;\r\n",
+  )
+
+  expect parse(text) == [Song { title: "a", length: 60_000, tempo: 120_000 }]
+}
+
 test "names each mistake and its line" {
   (row, mistake) = each(
     ("b,,120,0,32,0", Mistake.bad_length),
