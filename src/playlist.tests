@@ -78,3 +78,44 @@ test "names each mistake and its line" {
 test "refuses a row with too many cells" {
   expect parse(header + "a,60,127,5,0,32,0\n") fails csv.ParseError { kind: :wrong_cell_count, .. }
 }
+
+// The songs, or else the line that's blamed, as its text, and the message.
+type Outcome = songs(List<Song>) | refused(Text, Text)
+
+fn outcome(lines: [Text], prefix: Str = "") -> Outcome {
+  songs = parse(prefix + lines.join("\n")) catch e {
+    return match e {
+      BadRow(row) => :refused(lines[row.line - 1], row.mistake.message)
+      csv.ParseError(error) => :refused(lines[error.line - 1], "{error.kind.message()}")
+    }
+  }
+
+  :songs(songs)
+}
+
+test "blank lines change neither the songs nor which line is blamed" (blanks: List<(u8, u8)>) {
+  separator = each(",", ";")
+  (text, blamed) = each<(Text, Int?)>(
+    (header + "a,60,120,0,32,0\nb,90,96,,,", none),
+    (header, some(0)),
+    ("title,length\na,60", some(0)),
+    ("title,length,bpm,overlap,phrase,BPM\na,60,120,0,32,90", some(0)),
+    (header + "a,60,120,0,32,0\nb,90,9,,,", some(2)),
+    (header + "a,60,120,0,32", some(1)),
+  )
+
+  plain = text.lines().map(line => line.replace(",", separator))
+  expected = outcome(plain)
+  match expected {
+    :songs(_) => expect blamed is none
+    :refused(line, _) => expect plain.find(line) == blamed
+  }
+
+  var padded = copy plain
+  kinds: List<Text> = ["", "\r", " \t", separator, " {separator}".repeat(5)]
+  for (place, kind) in blanks {
+    padded.insert(Int(place) % (padded.size + 1), kinds[Int(kind) % kinds.size])
+  }
+
+  expect outcome(padded + [""], each("", "\u{feff}")) == expected
+}
