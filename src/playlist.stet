@@ -36,16 +36,23 @@ pub data BadRow { line: Int, mistake: Mistake }
 const required_columns: List<Text> = ["title", "length", "bpm", "overlap", "phrase"]
 
 pub fn parse(text: Str) -> List<Song> {
-  // A spreadsheet that's set to Portuguese separates cells with semicolons.
-  (header, _) = text.trim_start().cut('\n')
-  var rows = csv.named_reader(text, if header.has(';') { ';' } else { ',' })
-  rows.rename_columns(name => name.trim().lower_ascii())
-  if not is_valid_header(rows.names) { fail BadRow { line: 1, mistake: :bad_header } }
+  var rows = csv.reader(text, separator_of(text))
+  if not next_filled(edit rows) { fail BadRow { line: 1, mistake: :bad_header } }
+  header_line = rows.line
+  names = rows.row.map(name => name.trim().lower_ascii())
+  if not is_valid_header(names) { fail BadRow { line: header_line, mistake: :bad_header } }
+  if Set.of(names).size < names.size {
+    fail csv.ParseError { line: header_line, kind: :duplicate_column }
+  }
 
   var songs = List<Song>()
-  while rows.next() {
-    if rows.row.all(text_of_cell => text_of_cell.is_blank()) { continue }
-    song = parse_song(rows) catch mistake { fail BadRow { line: rows.line, mistake } }
+  while next_filled(edit rows) {
+    if rows.row.size != names.size {
+      fail csv.ParseError { line: rows.line, kind: :wrong_cell_count }
+    }
+
+    row = Row { names, cells: rows.row }
+    song = parse_song(row) catch mistake { fail BadRow { line: rows.line, mistake } }
     if songs.last() is some(previous) and song.length < previous.overlap {
       fail BadRow { line: rows.line, mistake: :buried }
     }
@@ -53,8 +60,23 @@ pub fn parse(text: Str) -> List<Song> {
     songs.push(song)
   }
 
-  if songs.is_empty() { fail BadRow { line: 1, mistake: :no_songs } }
+  if songs.is_empty() { fail BadRow { line: header_line, mistake: :no_songs } }
   songs
+}
+
+// A spreadsheet that's set to Portuguese separates cells with semicolons. No column's name has
+// either mark, so the first one in the file is the separator.
+fn separator_of(text: Str) -> csv.Separator {
+  if text.cut(',').0.has(';') { ';' } else { ',' }
+}
+
+// Moves to the next row that isn't blank. csv.named_reader would only skip empty lines.
+fn next_filled(edit rows: csv.Reader) -> Bool {
+  while rows.next() {
+    if rows.row.any(cell => not cell.is_blank()) { return true }
+  }
+
+  false
 }
 
 // An unknown column is refused, since a misspelled "intro" would put every cue off the beat.
@@ -63,21 +85,23 @@ fn is_valid_header(names: [Text]) -> Bool {
     and names.all(name => required_columns.has(name) or name == "intro")
 }
 
+data Row { names: [Text], cells: [Text] } where names.size == cells.size
+
 // Returns none if the cell is blank, or the playlist has no such column.
-fn cell(rows: csv.Reader, column: Str) -> Str? {
-  text = (try rows.get(column)).trim()
+fn Row.cell(self, column: Str) -> Str? {
+  text = @cells[try @names.find(column)].trim()
   if text.is_empty() { none } else { text }
 }
 
-fn parse_song(rows: csv.Reader) -> Song {
-  length = clock.parse(cell(rows, "length") else "") else fail Mistake.bad_length
+fn parse_song(row: Row) -> Song {
+  length = clock.parse(row.cell("length") else "") else fail Mistake.bad_length
   if length == 0 { fail Mistake.bad_length }
-  tempo = parse_tempo(cell(rows, "bpm") else "") else fail Mistake.bad_tempo
-  overlap = clock.parse(cell(rows, "overlap") else "0") else fail Mistake.bad_overlap
-  phrase = parse_phrase(cell(rows, "phrase")) else fail Mistake.bad_phrase
-  intro = clock.parse(cell(rows, "intro") else "0") else fail Mistake.bad_intro
+  tempo = parse_tempo(row.cell("bpm") else "") else fail Mistake.bad_tempo
+  overlap = clock.parse(row.cell("overlap") else "0") else fail Mistake.bad_overlap
+  phrase = parse_phrase(row.cell("phrase")) else fail Mistake.bad_phrase
+  intro = clock.parse(row.cell("intro") else "0") else fail Mistake.bad_intro
   if intro + overlap >= length { fail Mistake.nothing_left }
-  Song { title: cell(rows, "title") else "", length, tempo, overlap, phrase, intro }
+  Song { title: row.cell("title") else "", length, tempo, overlap, phrase, intro }
 }
 
 fn parse_tempo(text: Str) -> Tempo? { Tempo.of(try clock.parse_thousandths(text)) }
