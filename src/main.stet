@@ -45,6 +45,10 @@ fn bad_input(source: Str, problem: Str) -> Failure {
 }
 
 fn read_music(file: cli.File) -> Music {
+  claim if succeeds {
+    any playlist.parse(_) returned parsed { result.is_made_of(parsed) }
+  }
+
   bytes = io.reader(file.path()).read_all()
   text = bytes.utf8() else fail bad_input(file.text(), "it isn't UTF-8, so save it as CSV UTF-8")
   songs = playlist.parse(text) catch e {
@@ -90,6 +94,10 @@ fn run(options: Options) {
       and workout.parse_line never failed
       and is_whole_class(sheet.slots, intervals_read(), options.limits())
   }
+
+  // Every row, and the totals, go by the playlist that was read.
+  claim before Sheet.add(_, _, heard) { read_music(options.playlist) returned heard }
+  claim before Sheet.summary(_, heard) { read_music(options.playlist) returned heard }
 
   // It prints every row, once and in order, and then the totals.
   claim if succeeds {
@@ -139,7 +147,9 @@ fn main() -> u8 {
   claim before run(options) { cli.read<Options> returned options }
 
   // Apart from --help, an exit code of 0 means that the sheet is whole.
-  claim if result == 0 { run returned _ or cli.read<Options> failed _ }
+  claim if result == 0 {
+    run returned _ or any cli.read<Options> failed stop { stop.reason == :help }
+  }
 
   options = cli.read<Options>("cuesnap") catch e { return cli.report(e) }
   run(options) catch e {

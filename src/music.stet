@@ -30,9 +30,12 @@ pub type Music { tracks: List<Track>, pub readonly end: Int }
       and every earlier in 0..i { @tracks[earlier].end <= track.first_beat }
   }
 
+pub spec fn Music.is_made_of(self, songs: [Song]) -> Bool {
+  @tracks.size == songs.size and every i, track in @tracks { track.song == songs[i] }
+}
+
 pub fn Music.new(songs: [Song]) -> Music {
-  claim result.tracks.size == songs.size
-  claim every i, track in result.tracks { track.song == songs[i] }
+  claim result.is_made_of(songs)
 
   var tracks = List<Track>(), start = 0, end = 0
   for i, song in songs {
@@ -177,6 +180,13 @@ pub fn Music.passages(self, from: Int, to: Int) -> List<Passage> {
   }
 
   claim if from < @end < to { result.last() == Passage { start: @end, song: none } }
+
+  // There's no other row, such as one that goes back to a song that's fading out.
+  claim every passage in result[1..] {
+    passage == Passage { start: @end, song: none } or any i, track in @tracks {
+      passage == Passage { start: track.first_beat, song: track.song } and not @leads(i, from)
+    }
+  }
 
   if from >= @end { return [Passage { start: from, song: none }] }
 

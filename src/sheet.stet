@@ -30,7 +30,7 @@ spec fn Total.adds_up(self, slots: [Slot]) -> Bool {
 }
 
 pub fn Sheet.new() -> Sheet {
-  claim result.slots.is_empty()
+  claim result.slots.is_empty() and result.cues.on_phrase == 0 and result.sprints.on_phrase == 0
 
   Sheet {
     class: Total {},
@@ -78,6 +78,9 @@ fn stretches(slot: Slot, music: Music) -> List<Stretch> {
 // also brings the heading.
 pub fn Sheet.add(edit self, slot: Slot, music: Music) -> Text {
   claim @slots == old @slots + [slot]
+
+  // It works out the songs and speeds for this slot and no other.
+  claim stretches(slot, music) called and stretches.calls.size == 1
 
   // A cue counts as on a phrase exactly when it is.
   spec hit = Int(music.has_beat(Beat { time: slot.start.time, landing: :phrase }))
