@@ -25,7 +25,7 @@ spec fn Route.is_legal(self, schedule: Schedule, count: Int) -> Bool {
     and (count < schedule.pending.size or @end.time == @end.planned)
 }
 
-// These bound the work for each cue, however large the allowed shift is. With the default shift,
+// These bound the choices for each cue, however large the allowed shift is. With the default shift,
 // every beat is tried up to 180 bpm, if a phrase has at least four.
 const phrases_tried = 16
 const beats_tried = 64

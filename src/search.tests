@@ -7,3 +7,36 @@ test "a very large shift reaches the 16 nearest phrase starts and the 64 nearest
   expect seconds[..16].sorted() == List.filled_by(16, i => 230 + 10 * i)
   expect seconds[16..].sorted() == List.filled_by(71, i => 265 + i).filter(time => time % 10 != 0)
 }
+
+test "of too many routes, the 10,000 cheapest go on" {
+  music = Music([Song { title: "", length: 600_000, tempo: 173_300 }])
+  var schedule = Schedule(Limits { shift: 10_000, drift: 10_000, flex: 100 })
+  for kind in [workout.Kind.warmup, :flat, :recovery, :cooldown] {
+    schedule.add(Interval { kind, length: 60_000 })
+  }
+
+  no_bound = Cost { missed_sprints: 1 }
+  var routes: List<Route> = [Route { times: [], end: schedule.settled, cost: Cost {} }]
+  for i in 0..2 {
+    routes = advance(routes, schedule, i, music, no_bound, :same_time_and_debts, none)
+  }
+
+  // One route alone has too few ways on to reach the cap.
+  every_way = routes.flat_map(
+    route => advance([route], schedule, 2, music, no_bound, :same_time_and_debts, none)
+  )
+  kept = advance(routes, schedule, 2, music, no_bound, :same_time_and_debts, none)
+  expect every_way.size > 10_000
+  expect kept.map(route => route.cost) == every_way.map(route => route.cost).sorted()[..10_000]
+}
+
+test "of too many aims, the 200 cheapest go on" {
+  limits = Limits { shift: 10_000, drift: 10_000, flex: 100 }
+  free = Zone.on_plan(limits).before(Interval { kind: :cooldown, length: 60_000 }, limits)
+  aims = List.filled_by(300, shift => Aim {
+    zones: [free.with_shift(shift) else panic("it's in reach")],
+    cost: Cost { strain: shift },
+  })
+
+  expect worth_keeping(aims.reversed() + aims) == aims[..200]
+}
