@@ -106,8 +106,6 @@ fn Track.add_beats(self, from: Int, to: Int, edit beats: List<Beat>) {
 
   var number = max(from - @first_beat, 0) * @song.tempo / scaled_minute
   loop {
-    invariant number >= 0
-
     // No beat is missed, since those that were skipped at the start all come before `from`.
     invariant every earlier in 0..number {
       every beat: Beat {

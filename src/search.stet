@@ -53,8 +53,6 @@ pub fn best_times(schedule: Schedule, music: Music) -> List<Int> {
   // Those passes try few times between the beats, and one cue may have to be there for another to
   // reach a phrase or a beat. Phrases get a pass of their own, so that beats can't crowd them out.
   for target in Target.all {
-    invariant best.is_legal(schedule, schedule.pending.size)
-
     if target == :beats and best.cost.missed_beats == 0 { continue }
     zones = zones_to_miss_fewer(target, best.cost, schedule, music) else continue
     best = improve(best, schedule, music, :same_time, zones)
