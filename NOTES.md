@@ -1,7 +1,16 @@
 # Notes
 
 ## Open questions
-None.
+1. May a cue move if the intervals in view can't get back on plan? Today it may not, since the class
+   could end at any line. That costs some phrases, and with `--max-drift 0` a long run of efforts
+   and recoveries doesn't move at all. The alternative is to read the whole workout first.
+2. Should a label that looks like a setting or a unit be refused? Today any word without `=` is part
+   of the label. So `recovery 1:00 min 0:55` may be cut to 0:45, and `warmup 5 min` lasts 5 seconds.
+   Refusing these would also refuse a label such as "Last min".
+3. Should `#` begin a comment in the middle of a line? Today it doesn't, so
+   `recovery 1:00 # was min=10` has a minimum of 10 seconds. If it did, "Sprint #2" would be cut.
+4. Should a song that lasts hours be refused? A spreadsheet may save `3:52` as `03:52:00`, and then
+   the whole class follows the first song. Today it's accepted, since a long mix is a fair song.
 
 ## Rules that must always hold
 1. My cues come in the order that I wrote them, and none is lost.
@@ -35,8 +44,10 @@ None.
 - The first cue stays at 0:00, even if the first song has an intro.
 - A cue moves only if the intervals in the lookahead can get back on plan, since the class may end
   at any line.
-- The search tries a cue's 16 nearest phrase starts and 64 nearest other beats, and keeps 10,000
-  partial plans, so a very large shift doesn't reach further than those.
+- A cue may go anywhere between two beats, if that lets others reach a phrase or a beat. Only a few
+  such times are tried for the sake of a debt, so one that could be repaid is sometimes left.
+- The search tries a cue's 16 nearest phrase starts and 64 nearest other beats, so a very large shift
+  doesn't reach further than those. It keeps 10,000 partial plans, or 200 when it looks between beats.
 - A recovery, a warm-up or a cool-down may grow by more than the flex.
 - The last song's overlap doesn't shorten it. A song can't be shorter than the overlap before it,
   and its own intro and overlap have to leave some of it.
@@ -44,6 +55,8 @@ None.
   and the totals say how much music is missing. Music after the end of the class is ignored.
 - If both speeds are in range, or equally far outside it, the slower one is suggested.
 - An unknown column is an error. So is a word with `=` that isn't a setting, even in a label.
+- Lines end in LF or CR LF. Any other line break inside a workout's line is an error.
+- A playlist's blank lines, and rows of blank cells, are skipped, even above its heading.
 - An empty workout is an error, and so is a minimum that's longer than its interval.
 - A mistake in the workout stops the run. Rows that were already printed stay, with no totals.
 - A time is at most 24 hours, to the millisecond. A tempo is 20 to 400 bpm, a phrase is 1 to 9,999
