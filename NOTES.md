@@ -11,6 +11,8 @@
    `recovery 1:00 # was min=10` has a minimum of 10 seconds. If it did, "Sprint #2" would be cut.
 4. Should a song that lasts hours be refused? A spreadsheet may save `3:52` as `03:52:00`, and then
    the whole class follows the first song. Today it's accepted, since a long mix is a fair song.
+5. With no beat nearby, should a cue move just so that the class's last interval can repay a debt?
+   Today it doesn't, and the debt stays, within the allowed drift.
 
 ## Rules that must always hold
 1. My cues come in the order that I wrote them, and none is lost.
