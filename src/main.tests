@@ -348,6 +348,24 @@ test "a mistake in either file gives its line, and exits with 1" with scenarios 
   })
 }
 
+const needs_equals = "a setting needs its =, as in min=0:45 or rpm=80-100"
+
+test "a setting without its = is refused" with scenarios {
+  with_tool(() => {
+    write_file("songs", "title,length,bpm,overlap,phrase,intro\nGaroa,3:00,100,0,32,0\n")
+    for setting in ["min 0:30", "min:30", "rpm 60-70"] {
+      workout = "sprint 0:32\nrecovery 0:32 {setting}\nsprint 0:30\ncooldown 1:00\n"
+      expect run_command("songs", input: workout)
+        == refusal(1, "standard input: line 2: {needs_equals}")
+    }
+
+    for workout in ["recovery 0:32 min 0:30\nsprint 0:30\n", "climb 1:00 Subida RPM: 60-70\n"] {
+      expect run_command("songs", input: workout)
+        == refusal(1, "standard input: line 1: {needs_equals}")
+    }
+  })
+}
+
 test "a sheet that's cut short by a mistake has no totals" with scenarios {
   with_tool(() => {
     outcome = run_command("songs --lookahead 1", input: class + "\njog 30")
