@@ -1,3 +1,5 @@
+import random { Rng }
+
 test "reads an interval, with or without settings and a label" {
   expect parse_line("sprint 0:30") == Interval { kind: :sprint, length: 30_000 }
   expect parse_line(" Recovery\t1:00 MIN=45 Água,  pessoal! rpm=60-70 ") == Interval {
@@ -34,4 +36,62 @@ test "names each mistake" {
 test "a mistyped or repeated setting never becomes part of the label" {
   settings = each("minimum=20", "min = 20", "min=20 min=10", "rpm=1-2 rpm=1-2")
   expect parse_line("recovery 30 {settings}") fails :bad_setting
+}
+
+// The interval, or else the message.
+type Outcome = read(Interval?) | refused(Text)
+
+fn outcome(line: Str) -> Outcome {
+  :read(parse_line(line) catch mistake { return :refused(mistake.message) })
+}
+
+const needs_equals = Outcome.refused("a setting needs its =, as in min=0:45 or rpm=80-100")
+
+fn pick(edit rng: Rng, choices: [Str]) -> Text { choices[rng.below(choices.size)] }
+
+fn in_any_case(edit rng: Rng, word: Str) -> Text {
+  var text = ""
+  for char in word.chars { text += pick(edit rng, ["{char}", "{char}".upper_ascii()]) }
+  text
+}
+
+test "a minimum or a range either takes effect or is refused" (seed: u64, seconds: Rpm) {
+  var rng = random.new(seed)
+  plain = Interval { kind: :recovery, length: 1_000_000, label: "Last min Água" }
+  (name, value, meant) = each(
+    ("min", "{seconds}", Interval { ..plain, minimum: seconds * 1000 }),
+    ("rpm", "{seconds}-999", Interval { ..plain, rpm: RpmRange { low: seconds, high: 999 } }),
+  )
+
+  gap = List.filled_by(rng.below(5), _ => pick(edit rng, [" ", "\t", ":"])).join("")
+  (mark, expected) = each(("=", Outcome.read(meant)), (gap, needs_equals))
+  var words: List<Text> = ["recovery", "16:40", "Last", "min", "Água"]
+  words.insert(2 + rng.below(4), in_any_case(edit rng, name) + mark + value)
+  expect outcome(words.join(" ")) == expected
+}
+
+// The README's rule, a character at a time.
+fn model_lacks_equals(line: Str) -> Bool {
+  for start in 1..line.size {
+    rest = line.bytes[start..].lower_ascii()
+    if line[start - 1] == ' ' and (rest.starts_with("min") or rest.starts_with("rpm")) {
+      next = rest[3..].first_where(byte => byte != ' ' and byte != ':') else 'x'
+      if '0' <= next <= '9' { return true }
+    }
+  }
+
+  false
+}
+
+test "every short label is kept, unless it has a setting without its =" {
+  pieces: List<Text> = ["min", "RPM", " ", ":", "7", "s"]
+  var labels: List<Text> = [""]
+  for _ in 0..5 {
+    labels = labels.flat_map(label => pieces.map(piece => label + piece))
+    for label in labels {
+      line = "flat 1:00 {label}"
+      kept = Interval { kind: :flat, length: 60_000, label: label.words().list().join(" ") }
+      expect outcome(line) == if model_lacks_equals(line) { needs_equals } else { :read(kept) }
+    }
+  }
 }
