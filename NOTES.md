@@ -4,9 +4,7 @@
 1. May a cue move if the intervals in view can't get back on plan? Today it may not, since the class
    could end at any line. That costs some phrases, and with `--max-drift 0` a long run of efforts
    and recoveries doesn't move at all. The alternative is to read the whole workout first.
-2. Should a label that looks like a setting or a unit be refused? Today any word without `=` is part
-   of the label. So `recovery 1:00 min 0:55` may be cut to 0:45, and `warmup 5 min` lasts 5 seconds.
-   Refusing these would also refuse a label such as "Last min".
+2. Should a label that looks like a unit be refused? Today `warmup 5 min` lasts 5 seconds.
 3. Should `#` begin a comment in the middle of a line? Today it doesn't, so
    `recovery 1:00 # was min=10` has a minimum of 10 seconds. If it did, "Sprint #2" would be cut.
 4. Should a song that lasts hours be refused? A spreadsheet may save `3:52` as `03:52:00`, and then
@@ -24,6 +22,7 @@
 6. A suggested pedaling speed is the song's beat or half of it.
 7. Every row names a song that's playing at that row's time, with that song's beat or half of it, or
    says that there's no music once the playlist has ended.
+8. A minimum or a range that lacks its `=`, as README.md describes, never passes as a label.
 
 ## Other rules
 - The defaults are 10 seconds of shift, 10 seconds of drift, and a minimum of three quarters of the
@@ -56,7 +55,7 @@
 - A playlist that's shorter than the class isn't an error. The later cues have no beat and no speed,
   and the totals say how much music is missing. Music after the end of the class is ignored.
 - If both speeds are in range, or equally far outside it, the slower one is suggested.
-- An unknown column is an error. So is a word with `=` that isn't a setting, even in a label.
+- An unknown column is an error.
 - Lines end in LF or CR LF. Any other line break inside a workout's line is an error.
 - A playlist's blank lines, and rows of blank cells, are skipped, even above its heading.
 - An empty workout is an error, and so is a minimum that's longer than its interval.

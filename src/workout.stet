@@ -35,6 +35,7 @@ pub table Mistake | message: Str {
   bad_minimum     | "expected a minimum such as min=0:45, above zero"
   long_minimum    | "the minimum is longer than the interval"
   bad_rpm         | "expected a range such as rpm=80-100, from 1 to 999"
+  missing_equals  | "a setting needs its =, as in min=0:45 or rpm=80-100"
   bad_setting     | "a word with = has to be min=TIME or rpm=LOW-HIGH, each at most once"
 }
 
@@ -47,6 +48,7 @@ pub fn parse_line(line: [u8]) -> Interval? {
 
   words = text.words().list()
   if words.is_empty() or words[0].starts_with("#") { return none }
+  if has_setting_without_equals(words) { fail Mistake.missing_equals }
 
   kind = Kind.from_name(words[0].lower_ascii()) else fail Mistake.bad_kind
   length = parse_length(words.get(1) else "") else fail Mistake.bad_length
@@ -70,6 +72,18 @@ pub fn parse_line(line: [u8]) -> Interval? {
 
 fn is_line_break(char: Char) -> Bool {
   char is '\n' | '\r' | '\u{b}' | '\u{c}' | '\u{85}' | '\u{2028}' | '\u{2029}'
+}
+
+// True for `min 0:30`, `min30` or `RPM: 60-70`, but not for `Last min` or `Minha vez`.
+fn has_setting_without_equals(words: [Str]) -> Bool {
+  line = " " + words.join(" ").lower_ascii()
+  [" min", " rpm"].any(name => line.split_text(name)[1..].any(leads_to_digit))
+}
+
+const spaces_and_colons = ascii_set(" :")
+
+fn leads_to_digit(text: Str) -> Bool {
+  text.trim_start_chars(spaces_and_colons).get(0) is some(byte) and byte.is_digit()
 }
 
 fn parse_length(text: Str) -> Length? { Length.of(try clock.parse(text)) }

@@ -70,6 +70,10 @@ test "a minimum or a range either takes effect or is refused" (seed: u64, second
   expect outcome(words.join(" ")) == expected
 }
 
+test "a setting without its = is named even where the kind or the length should be" {
+  expect outcome(each("min 0:30", "recovery min 0:30", "flat rpm:90 1:00")) == needs_equals
+}
+
 // The README's rule, a character at a time.
 fn model_lacks_equals(line: Str) -> Bool {
   for start in 1..line.size {
