@@ -366,6 +366,17 @@ test "a setting without its = is refused" with scenarios {
   })
 }
 
+const is_seconds = "a plain number is seconds, so write five minutes as 5:00"
+
+test "a length in minutes isn't taken for seconds" with scenarios {
+  with_tool(() => {
+    for line in ["warmup 5 min", "warmup 5 Minutos, leve"] {
+      expect run_command("songs", input: "{line}\nsprint 0:30\n")
+        == refusal(1, "standard input: line 1: {is_seconds}")
+    }
+  })
+}
+
 test "a sheet that's cut short by a mistake has no totals" with scenarios {
   with_tool(() => {
     outcome = run_command("songs --lookahead 1", input: class + "\njog 30")
