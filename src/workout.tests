@@ -99,3 +99,30 @@ test "every short label is kept, unless it has a setting without its =" {
     }
   }
 }
+
+const is_seconds = Outcome.refused("a plain number is seconds, so write five minutes as 5:00")
+
+test "a word for minutes is refused just when it follows a plain number" (seed: u64, count: Rpm) {
+  var rng = random.new(seed)
+  name = each("min", "mins", "minute", "minutes", "minuto", "minutos")
+  unit = in_any_case(edit rng, name) + pick(edit rng, ["", ".", ","])
+  kind = Kind.all[rng.below(Kind.all.size)]
+  number = "{count}" + pick(edit rng, ["", ".0", ",000"])
+  expect outcome("{kind.name} {number} {unit}" + pick(edit rng, ["", " leve", " min=1"]))
+    == is_seconds
+
+  // It's only a label after a colon, after another word, or as part of a longer word.
+  longer = unit + pick(edit rng, ["..", ",.", "!", "ha"])
+  for (length, label) in [
+    ("{count / 60}:{(count % 60).zero_pad(2)}", unit),
+    (number, "Last {unit}"),
+    (number, longer),
+  ] {
+    expect outcome("{kind.name} {length} {label}")
+      == :read(Interval { kind, length: count * 1000, label })
+  }
+}
+
+test "a setting without its = is named ahead of a word for minutes" {
+  expect outcome(each("recovery 32 min 30", "warmup 5 minutos rpm 60-70")) == needs_equals
+}
