@@ -4,12 +4,11 @@
 1. May a cue move if the intervals in view can't get back on plan? Today it may not, since the class
    could end at any line. That costs some phrases, and with `--max-drift 0` a long run of efforts
    and recoveries doesn't move at all. The alternative is to read the whole workout first.
-2. Should a label that looks like a unit be refused? Today `warmup 5 min` lasts 5 seconds.
-3. Should `#` begin a comment in the middle of a line? Today it doesn't, so
+2. Should `#` begin a comment in the middle of a line? Today it doesn't, so
    `recovery 1:00 # was min=10` has a minimum of 10 seconds. If it did, "Sprint #2" would be cut.
-4. Should a song that lasts hours be refused? A spreadsheet may save `3:52` as `03:52:00`, and then
+3. Should a song that lasts hours be refused? A spreadsheet may save `3:52` as `03:52:00`, and then
    the whole class follows the first song. Today it's accepted, since a long mix is a fair song.
-5. With no beat nearby, should a cue move just so that the class's last interval can repay a debt?
+4. With no beat nearby, should a cue move just so that the class's last interval can repay a debt?
    Today it doesn't, and the debt stays, within the allowed drift.
 
 ## Rules that must always hold
@@ -56,6 +55,7 @@
   and the totals say how much music is missing. Music after the end of the class is ignored.
 - If both speeds are in range, or equally far outside it, the slower one is suggested.
 - An unknown column is an error.
+- A setting that lacks its `=` is reported ahead of any other wrong word in its line.
 - Lines end in LF or CR LF. Any other line break inside a workout's line is an error.
 - A playlist's blank lines, and rows of blank cells, are skipped, even above its heading.
 - An empty workout is an error, and so is a minimum that's longer than its interval.

@@ -377,6 +377,38 @@ test "a length in minutes isn't taken for seconds" with scenarios {
   })
 }
 
+const one_song = "Sé,10:00,120,0,32,0"
+
+test "a label that only looks like a setting or a unit stays" with scenarios {
+  expect_sheet(
+    one_song,
+    """
+      warmup 5:00 min
+      sprint 20 Minha vez
+      flat 48 Hold 90 rpm min=40
+      sprint 32 Sprint #2
+      climb 60 Last min
+      """,
+    "--max-shift 0",
+    """
+          START     LENGTH    MOVED   CHANGE  ON      RPM        CUE
+       0:00.000   5:00.000        0        0  phrase   60 half   warmup    min [Sé]
+       5:00.000   0:20.000        0        0  beat    120 beat   sprint    Minha vez [Sé]
+       5:20.000   0:48.000        0        0  phrase  120 beat!  flat      Hold 90 rpm [Sé]
+       6:08.000   0:32.000        0        0  phrase  120 beat   sprint    Sprint #2 [Sé]
+       6:40.000   1:00.000        0        0  phrase   60 half   climb     Last min [Sé]
+
+      Class      7:40.000, as planned
+      Effort     2:40.000, as planned
+      Recovery   0:00.000, as planned
+      Sprints   1 of 2 start on a phrase
+      All cues  4 of 5 start on a phrase
+      A ! means that neither the beat nor half of it is in the interval's rpm range.
+
+      """,
+  )
+}
+
 test "a sheet that's cut short by a mistake has no totals" with scenarios {
   with_tool(() => {
     outcome = run_command("songs --lookahead 1", input: class + "\njog 30")

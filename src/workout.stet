@@ -32,6 +32,7 @@ pub table Mistake | message: Str {
   bad_line_ending | "expected lines that end in LF or CR LF"
   bad_kind        | "expected warmup, flat, climb, sprint, recovery or cooldown"
   bad_length      | "expected a length such as 0:30, above zero and at most 24 hours"
+  minutes_unit    | "a plain number is seconds, so write five minutes as 5:00"
   bad_minimum     | "expected a minimum such as min=0:45, above zero"
   long_minimum    | "the minimum is longer than the interval"
   bad_rpm         | "expected a range such as rpm=80-100, from 1 to 999"
@@ -52,6 +53,9 @@ pub fn parse_line(line: [u8]) -> Interval? {
 
   kind = Kind.from_name(words[0].lower_ascii()) else fail Mistake.bad_kind
   length = parse_length(words.get(1) else "") else fail Mistake.bad_length
+  if not words[1].has(':') and words.get(2) is some(unit) and means_minutes(unit) {
+    fail Mistake.minutes_unit
+  }
 
   // A mistyped setting is refused, since as part of the label it would silently do nothing.
   var minimum: Length? = none, rpm: RpmRange? = none, label = List<Str>()
@@ -84,6 +88,11 @@ const spaces_and_colons = ascii_set(" :")
 
 fn leads_to_digit(text: Str) -> Bool {
   text.trim_start_chars(spaces_and_colons).get(0) is some(byte) and byte.is_digit()
+}
+
+fn means_minutes(word: Str) -> Bool {
+  bare = word.strip_suffix(".") else word.trim_suffix(",")
+  bare.lower_ascii() is "min" | "mins" | "minute" | "minutes" | "minuto" | "minutos"
 }
 
 fn parse_length(text: Str) -> Length? { Length.of(try clock.parse(text)) }

@@ -35,7 +35,8 @@ test "names each mistake" {
 
 test "a mistyped or repeated setting never becomes part of the label" {
   settings = each("minimum=20", "min = 20", "min=20 min=10", "rpm=1-2 rpm=1-2")
-  expect parse_line("recovery 30 {settings}") fails :bad_setting
+  expect parse_line("recovery 0:30 {settings}") fails :bad_setting
+  expect parse_line("recovery 30 min = 20") fails :minutes_unit
 }
 
 // The interval, or else the message.
