@@ -409,6 +409,26 @@ test "a label that only looks like a setting or a unit stays" with scenarios {
   )
 }
 
+test "a note at the end of a line doesn't change its interval" with scenarios {
+  expect_sheet(
+    one_song,
+    "recovery 0:22 # was min=10\nsprint 0:30 Sprint #2 # rpm 60-70, x=1\n",
+    "--max-shift 7",
+    """
+          START     LENGTH    MOVED   CHANGE  ON      RPM        CUE
+       0:00.000   0:22.000        0        0  phrase   60 half   recovery  [Sé]
+       0:22.000   0:30.000        0        0  beat    120 beat   sprint    Sprint #2 [Sé]
+
+      Class      0:52.000, as planned
+      Effort     0:30.000, as planned
+      Recovery   0:22.000, as planned
+      Sprints   0 of 1 start on a phrase
+      All cues  1 of 2 start on a phrase
+
+      """,
+  )
+}
+
 test "a sheet that's cut short by a mistake has no totals" with scenarios {
   with_tool(() => {
     outcome = run_command("songs --lookahead 1", input: class + "\njog 30")

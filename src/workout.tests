@@ -24,6 +24,10 @@ test "skips blank lines and comments" {
   expect parse_line(each("", " \t", "# sprint 30", "  #")) is none
 }
 
+test "a minimum in a comment isn't the interval's" {
+  expect parse_line("recovery 0:22 # was min=10") == Interval { kind: :recovery, length: 22_000 }
+}
+
 test "names each mistake" {
   expect parse_line([0xff]) fails :not_utf8
   expect parse_line(each("jog 30", "30 sprint")) fails :bad_kind
