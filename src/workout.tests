@@ -131,3 +131,42 @@ test "a word for minutes is refused just when it follows a plain number" (seed: 
 test "a setting without its = is named ahead of a word for minutes" {
   expect outcome(each("recovery 32 min 30", "warmup 5 minutos rpm 60-70")) == needs_equals
 }
+
+const label_words: List<Text> = ["Água", "#2", "min=10", "rpm=60-70", "min", "RPM:", "30", "x=1"]
+
+// The words of a line, which may be good, wrong or cut short.
+fn draw_words(edit rng: Rng) -> List<Text> {
+  start: List<Text> = [
+    pick(edit rng, ["sprint", "Recovery", "flat", "jog"]),
+    pick(edit rng, ["0:22", "45", "1:00", "soon"]),
+  ]
+
+  words = start + List.filled_by(4, _ => label_words[rng.below(label_words.size)])
+  copy words[..rng.below(words.size + 1)]
+}
+
+const line_breaks: List<Text> = ["\n", "\r", "\u{b}", "\u{c}", "\u{85}", "\u{2028}", "\u{2029}"]
+
+test "a comment never changes how its line is read" (seed: u64, note: Text) {
+  var rng = random.new(seed)
+  line = draw_words(edit rng).join(" ")
+  for comment in ["#", "# " + draw_words(edit rng).join(" "), "#\t{note} # end"] {
+    is_broken = line_breaks.any(ending => comment.contains(ending))
+    expect outcome("{line} {comment}")
+      == if is_broken { :refused(Mistake.bad_line_ending.message) } else { outcome(line) }
+  }
+}
+
+test "a comment doesn't hide a line break or bytes that aren't UTF-8" {
+  expect parse_line(concat(["flat 30 # caf", [0xe9]])) fails :not_utf8
+  for ending in line_breaks {
+    expect parse_line("flat 30 # note{ending}sprint 30") fails :bad_line_ending
+  }
+}
+
+test "a # that's part of a word begins no comment" {
+  label = each("Sprint #2", "C# major", "## Big one")
+  expect parse_line("sprint 30 {label} min=20")
+    == Interval { kind: :sprint, length: 30_000, minimum: 20_000, label }
+  expect parse_line("#sprint 30 min 5") is none
+}
