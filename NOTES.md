@@ -4,11 +4,9 @@
 1. May a cue move if the intervals in view can't get back on plan? Today it may not, since the class
    could end at any line. That costs some phrases, and with `--max-drift 0` a long run of efforts
    and recoveries doesn't move at all. The alternative is to read the whole workout first.
-2. Should `#` begin a comment in the middle of a line? Today it doesn't, so
-   `recovery 1:00 # was min=10` has a minimum of 10 seconds. If it did, "Sprint #2" would be cut.
-3. Should a song that lasts hours be refused? A spreadsheet may save `3:52` as `03:52:00`, and then
+2. Should a song that lasts hours be refused? A spreadsheet may save `3:52` as `03:52:00`, and then
    the whole class follows the first song. Today it's accepted, since a long mix is a fair song.
-4. With no beat nearby, should a cue move just so that the class's last interval can repay a debt?
+3. With no beat nearby, should a cue move just so that the class's last interval can repay a debt?
    Today it doesn't, and the debt stays, within the allowed drift.
 
 ## Rules that must always hold
@@ -22,6 +20,7 @@
 7. Every row names a song that's playing at that row's time, with that song's beat or half of it, or
    says that there's no music once the playlist has ended.
 8. A minimum or a range that lacks its `=`, as README.md describes, never passes as a label.
+9. Adding a comment to a workout's line never changes the sheet.
 
 ## Other rules
 - The defaults are 10 seconds of shift, 10 seconds of drift, and a minimum of three quarters of the
@@ -56,7 +55,8 @@
 - If both speeds are in range, or equally far outside it, the slower one is suggested.
 - An unknown column is an error.
 - A setting that lacks its `=` is reported ahead of any other wrong word in its line.
-- Lines end in LF or CR LF. Any other line break inside a workout's line is an error.
+- Lines end in LF or CR LF. Any other line break inside a workout's line is an error, even in a
+  comment. So is a line that isn't UTF-8.
 - A playlist's blank lines, and rows of blank cells, are skipped, even above its heading.
 - An empty workout is an error, and so is a minimum that's longer than its interval.
 - A mistake in the workout stops the run. Rows that were already printed stay, with no totals.
