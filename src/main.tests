@@ -429,6 +429,16 @@ test "a note at the end of a line doesn't change its interval" with scenarios {
   )
 }
 
+test "a song that a spreadsheet turned into hours is refused" with scenarios {
+  advice = "write minutes and seconds, as in 3:52, or 62:00 for a long mix"
+  with_tool(() => {
+    rows = "Garoa,03:52:00,100,0,32,0\nSé,03:10:00,120,0,32,0\n"
+    write_file("songs", "title,length,bpm,overlap,phrase,intro\n{rows}")
+    expect run_command("songs", input: "warmup 5:00\nsprint 0:30\n")
+      == refusal(1, "songs: line 2: the length reads as hours, so {advice}")
+  })
+}
+
 test "a sheet that's cut short by a mistake has no totals" with scenarios {
   with_tool(() => {
     outcome = run_command("songs --lookahead 1", input: class + "\njog 30")
