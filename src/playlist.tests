@@ -119,3 +119,46 @@ test "blank lines change neither the songs nor which line is blamed" (blanks: Li
 
   expect outcome(padded + [""], each("", "\u{feff}")) == expected
 }
+
+const reads_as_hours =
+  "the length reads as hours, so write minutes and seconds, as in 3:52, or 62:00 for a long mix"
+
+type Minutes = Int where 1 <= it <= 200
+type Sixtieths = Int where 0 <= it <= 59
+
+// Expects a song's length to be read as these milliseconds, or with none, to be refused as hours.
+fn expect_length(written: Str, length: Millis?) {
+  row = "a;{written};120;;"
+  expect outcome(["title;length;bpm;overlap;phrase", row]) == match length {
+    some(millis) => :songs([Song { title: "a", length: millis, tempo: 120_000 }])
+    none => :refused(row, reads_as_hours)
+  }
+}
+
+test "a song's length is read as it was meant, or refused" (minutes: Minutes, seconds: Sixtieths) {
+  typed = "{minutes.zero_pad(each(1, 2))}:{seconds.zero_pad(2)}"
+  meant = (minutes * 60 + seconds) * 1000
+  expect_length(typed, meant)
+  expect_length(
+    "{minutes / 60}:{(minutes % 60).zero_pad(2)}:{seconds.zero_pad(2)}",
+    if minutes >= 60 and seconds == 0 { none } else { meant },
+  )
+
+  // A spreadsheet takes the minutes for hours, even where that comes to more than a day.
+  for decimals in ["", ".0", ",00", ".000", ".000000"] {
+    expect_length("{typed}:00{decimals}", none)
+  }
+}
+
+test "a length is only refused as hours from one hour, and with no seconds at all" {
+  expect_length("00:59:00", 3_540_000)
+  expect_length("1:00:00", none)
+  expect_length("1:00:00.001", 3_600_001)
+  expect_length("1:00:10", 3_610_000)
+  expect_length("3600", 3_600_000)
+}
+
+test "an overlap or an intro may be whole hours" {
+  song = parse(header + "a,180:00,120,1:00:00,32,01:00:00")[0]
+  expect song.overlap == 3_600_000 and song.intro == 3_600_000
+}
