@@ -4,9 +4,7 @@
 1. May a cue move if the intervals in view can't get back on plan? Today it may not, since the class
    could end at any line. That costs some phrases, and with `--max-drift 0` a long run of efforts
    and recoveries doesn't move at all. The alternative is to read the whole workout first.
-2. Should a song that lasts hours be refused? A spreadsheet may save `3:52` as `03:52:00`, and then
-   the whole class follows the first song. Today it's accepted, since a long mix is a fair song.
-3. With no beat nearby, should a cue move just so that the class's last interval can repay a debt?
+2. With no beat nearby, should a cue move just so that the class's last interval can repay a debt?
    Today it doesn't, and the debt stays, within the allowed drift.
 
 ## Rules that must always hold
@@ -50,6 +48,7 @@
 - A recovery, a warm-up or a cool-down may grow by more than the flex.
 - The last song's overlap doesn't shorten it. A song can't be shorter than the overlap before it,
   and its own intro and overlap have to leave some of it.
+- A song's length of `1:02:00.000` has zero seconds, and is refused. `1:02:00.5` hasn't, and is read.
 - A playlist that's shorter than the class isn't an error. The later cues have no beat and no speed,
   and the totals say how much music is missing. Music after the end of the class is ignored.
 - If both speeds are in range, or equally far outside it, the slower one is suggested.

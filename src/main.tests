@@ -439,6 +439,28 @@ test "a song that a spreadsheet turned into hours is refused" with scenarios {
   })
 }
 
+test "a long mix is still a fair song, and an interval may be whole hours" with scenarios {
+  expect_sheet(
+    "Garoa,00:03:00,100,0,32,0\nMix,62:00,120,0,32,0\nNoite,1:02:30,140,0,32,0\n",
+    "warmup 3:00\nflat 1:02:00\nclimb 1:00:00\n",
+    "--max-shift 0",
+    """
+          START     LENGTH    MOVED   CHANGE  ON      RPM        CUE
+       0:00.000   3:00.000        0        0  phrase  100 beat   warmup    [Garoa]
+       3:00.000  62:00.000        0        0  phrase  120 beat!  flat      [Mix]
+      65:00.000  60:00.000        0        0  phrase   70 half   climb     [Noite]
+
+      Class     125:00.000, as planned
+      Effort    122:00.000, as planned
+      Recovery   0:00.000, as planned
+      Sprints   0 of 0 start on a phrase
+      All cues  3 of 3 start on a phrase
+      A ! means that neither the beat nor half of it is in the interval's rpm range.
+
+      """,
+  )
+}
+
 test "a sheet that's cut short by a mistake has no totals" with scenarios {
   with_tool(() => {
     outcome = run_command("songs --lookahead 1", input: class + "\njog 30")

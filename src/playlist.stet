@@ -23,6 +23,7 @@ pub table Mistake | message: Str {
   bad_header      | "expected the columns title, length, bpm, overlap, phrase and optionally intro"
   no_songs        | "there are no songs"
   bad_length      | "expected a length such as 3:45, above zero and at most 24 hours"
+  reads_as_hours  | "the length reads as hours, so write minutes and seconds, as in 3:52, or 62:00 for a long mix"
   bad_tempo       | "expected a bpm from 20 to 400"
   bad_overlap     | "expected an overlap in seconds, such as 7.5"
   bad_phrase      | "expected a phrase of 1 to 9999 beats"
@@ -94,7 +95,9 @@ fn Row.cell(self, column: Str) -> Str? {
 }
 
 fn parse_song(row: Row) -> Song {
-  length = clock.parse(row.cell("length") else "") else fail Mistake.bad_length
+  written_length = row.cell("length") else ""
+  if is_hours_and_minutes(written_length) { fail Mistake.reads_as_hours }
+  length = clock.parse(written_length) else fail Mistake.bad_length
   if length == 0 { fail Mistake.bad_length }
   tempo = parse_tempo(row.cell("bpm") else "") else fail Mistake.bad_tempo
   overlap = clock.parse(row.cell("overlap") else "0") else fail Mistake.bad_overlap
@@ -102,6 +105,15 @@ fn parse_song(row: Row) -> Song {
   intro = clock.parse(row.cell("intro") else "0") else fail Mistake.bad_intro
   if intro + overlap >= length { fail Mistake.nothing_left }
   Song { title: row.cell("title") else "", length, tempo, overlap, phrase, intro }
+}
+
+// A spreadsheet saves `3:52` as `03:52:00`. This goes by the text, since it also saves `62:00` as
+// `62:00:00`, which is too long to be read as a time.
+fn is_hours_and_minutes(text: Str) -> Bool {
+  [hours, _, seconds] = text.split(':').list() else return false
+  (hours.parse_digits(10) else 0) >= 1
+    and seconds.starts_with("00")
+    and seconds.chars.all(char => char is '0' | '.' | ',')
 }
 
 fn parse_tempo(text: Str) -> Tempo? { Tempo.of(try clock.parse_thousandths(text)) }
