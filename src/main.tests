@@ -461,6 +461,26 @@ test "a long mix is still a fair song, and an interval may be whole hours" with 
   )
 }
 
+test "a no-break space in a workout is a plain space" with scenarios {
+  expect_sheet(
+    one_song,
+    "sprint\u{a0}0:32\u{a0}Vamos\u{a0}lá\nrecovery\u{202f}0:32 Água\u{a0}rpm=110-120\u{a0}#\u{a0}min 5\n",
+    "--max-shift 0",
+    """
+          START     LENGTH    MOVED   CHANGE  ON      RPM        CUE
+       0:00.000   0:32.000        0        0  phrase  120 beat   sprint    Vamos lá [Sé]
+       0:32.000   0:32.000        0        0  phrase  120 beat   recovery  Água [Sé]
+
+      Class      1:04.000, as planned
+      Effort     0:32.000, as planned
+      Recovery   0:32.000, as planned
+      Sprints   1 of 1 start on a phrase
+      All cues  2 of 2 start on a phrase
+
+      """,
+  )
+}
+
 test "a sheet that's cut short by a mistake has no totals" with scenarios {
   with_tool(() => {
     outcome = run_command("songs --lookahead 1", input: class + "\njog 30")
