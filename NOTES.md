@@ -18,7 +18,8 @@
 7. Every row names a song that's playing at that row's time, with that song's beat or half of it, or
    says that there's no music once the playlist has ended.
 8. A minimum or a range that lacks its `=`, as README.md describes, never passes as a label.
-9. Adding a comment to a workout's line never changes the sheet.
+9. Adding a comment to a workout's line, or swapping one kind of space in it for another, never
+   changes the sheet.
 
 ## Other rules
 - The defaults are 10 seconds of shift, 10 seconds of drift, and a minimum of three quarters of the

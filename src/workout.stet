@@ -47,7 +47,7 @@ pub fn parse_line(line: [u8]) -> Interval? {
   // The intervals after any other line break would be lost in this line's label or comment.
   if text.chars.any(is_line_break) { fail Mistake.bad_line_ending }
 
-  var words = text.words().list()
+  var words = unicode.words(text)
   if words.find("#") is some(comment_start) { words.truncate(comment_start) }
   if words.is_empty() or words[0].starts_with("#") { return none }
   if has_setting_without_equals(words) { fail Mistake.missing_equals }

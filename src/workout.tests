@@ -170,3 +170,22 @@ test "a # that's part of a word begins no comment" {
     == Interval { kind: :sprint, length: 30_000, minimum: 20_000, label }
   expect parse_line("#sprint 30 min 5") is none
 }
+
+// These are all of Unicode's White_Space characters, apart from the line breaks.
+const spaces =
+  " \t\u{a0}\u{1680}\u{2000}\u{2001}\u{2002}\u{2003}\u{2004}\u{2005}\u{2006}\u{2007}\u{2008}"
+    + "\u{2009}\u{200a}\u{202f}\u{205f}\u{3000}"
+
+test "the kind of space never changes how a line is read" (seed: u64) {
+  var rng = random.new(seed)
+  var words = draw_words(edit rng)
+  if rng.chance(0.5) { words.insert(rng.below(words.size + 1), "#") }
+
+  plain = outcome(words.join(" "))
+  kinds = spaces.char_list().map(char => "{char}")
+  for space in kinds {
+    expect outcome(words.join(space)) == plain
+    mixed = words.map(word => word + pick(edit rng, kinds) + pick(edit rng, kinds))
+    expect outcome(space + mixed.join("")) == plain
+  }
+}
