@@ -1,11 +1,10 @@
 # Notes
 
 ## Open questions
-1. May a cue move if the intervals in view can't get back on plan? Today it may not, since the class
-   could end at any line. That costs some phrases, and with `--max-drift 0` a long run of efforts
-   and recoveries doesn't move at all. The alternative is to read the whole workout first.
-2. With no beat nearby, should a cue move just so that the class's last interval can repay a debt?
-   Today it doesn't, and the debt stays, within the allowed drift.
+1. Should a song that's saved as `00:45:00` be refused? A spreadsheet does that to a jingle of `0:45`.
+   Today it lasts 45 minutes, since only lengths of an hour or more are refused.
+2. Should a zero-width space (U+200B) be a space? Unicode doesn't count it as one, so today it's part
+   of a word, and can hide a slip: with one after `min`, `min 0:30` is a label.
 
 ## Rules that must always hold
 1. My cues come in the order that I wrote them, and none is lost.
@@ -40,8 +39,9 @@
   may be left unpaid at the end of the class, within the allowed drift.
 - A debt that's more than the shift or the flex lets one interval repay may be repaid in parts.
 - The first cue stays at 0:00, even if the first song has an intro.
-- A cue moves only if the intervals in the lookahead can get back on plan, since the class may end
-  at any line.
+- A cue moves only if the intervals in view can get back on plan, since the class may end at any
+  line. So with `--max-drift 0`, a long run of efforts and recoveries doesn't move at all.
+- With no beat nearby, a debt that only the last interval could repay may stay, within the drift.
 - A cue may go anywhere between two beats, if that lets others reach a phrase or a beat. Only a few
   such times are tried for the sake of a debt, so one that could be repaid is sometimes left.
 - The search tries a cue's 16 nearest phrase starts and 64 nearest other beats, so a very large shift
