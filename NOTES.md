@@ -54,7 +54,8 @@
   and the totals say how much music is missing. Music after the end of the class is ignored.
 - If both speeds are in range, or equally far outside it, the slower one is suggested.
 - An unknown column is an error.
-- A setting that lacks its `=` is reported ahead of any other wrong word in its line.
+- A setting that lacks its `=` is reported ahead of any other wrong word in its line. A word for
+  minutes is reported after a wrong kind or length, and ahead of a wrong setting.
 - Lines end in LF or CR LF. Any other line break inside a workout's line is an error, even in a
   comment. So is a line that isn't UTF-8.
 - A playlist's blank lines, and rows of blank cells, are skipped, even above its heading.
