@@ -1,10 +1,7 @@
 # Notes
 
 ## Open questions
-1. Should a song that's saved as `00:45:00` be refused? A spreadsheet does that to a jingle of `0:45`.
-   Today it lasts 45 minutes, since only lengths of an hour or more are refused.
-2. Should a zero-width space (U+200B) be a space? Unicode doesn't count it as one, so today it's part
-   of a word, and can hide a slip: with one after `min`, `min 0:30` is a label.
+None.
 
 ## Rules that must always hold
 1. My cues come in the order that I wrote them, and none is lost.
@@ -19,6 +16,12 @@
 8. A minimum or a range that lacks its `=`, as README.md describes, never passes as a label.
 9. Adding a comment to a workout's line, or swapping one kind of space in it for another, never
    changes the sheet.
+10. With `--arrange`, the new order has each of my songs exactly once, with every kept song in its
+    place, and no song that's shorter than the overlap before it.
+11. The new order is never worse than my own: by sprint time in range, then by the other time in
+    range, and then by which song is earlier in my file.
+12. The sheet for the new order is exactly the one that I'd get by putting my file's rows in that
+    order and running without `--arrange`.
 
 ## Other rules
 - The defaults are 10 seconds of shift, 10 seconds of drift, and a minimum of three quarters of the
@@ -50,6 +53,8 @@
 - The last song's overlap doesn't shorten it. A song can't be shorter than the overlap before it,
   and its own intro and overlap have to leave some of it.
 - A song's length of `1:02:00.000` has zero seconds, and is refused. `1:02:00.5` hasn't, and is read.
+- A song's length of `00:45:00` is 45 minutes, even if a spreadsheet made it from `0:45`.
+- A zero-width space (U+200B) is part of a word. With one after `min`, `min 0:30` is a label.
 - A playlist that's shorter than the class isn't an error. The later cues have no beat and no speed,
   and the totals say how much music is missing. Music after the end of the class is ignored.
 - If both speeds are in range, or equally far outside it, the slower one is suggested.
@@ -60,6 +65,12 @@
   comment. So is a line that isn't UTF-8.
 - A playlist's blank lines, and rows of blank cells, are skipped, even above its heading.
 - An empty workout is an error, and so is a minimum that's longer than its interval.
-- A mistake in the workout stops the run. Rows that were already printed stay, with no totals.
+- A mistake in the workout stops the run. Rows that were already printed stay, with no totals. With
+  `--arrange`, nothing has been printed by then.
+- With `--arrange`, too many free songs are reported after any other mistake in the playlist, and
+  before the workout is read. Songs that would be spare count toward the 18.
+- Spare songs follow the same rules as the rest: a kept one stays in its place, and none is shorter
+  than the overlap before it.
+- The order's columns never widen, so a start of 1,000 minutes or more touches the number before it.
 - A time is at most 24 hours, to the millisecond. A tempo is 20 to 400 bpm, a phrase is 1 to 9,999
   beats, an rpm is 1 to 999, and the lookahead is 1 to 16 cues.
