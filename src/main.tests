@@ -527,3 +527,18 @@ test "a damaged file gives a sheet or a message" (damages_songs: Bool, position:
     expect outcome.stderr.is_empty() == is_finished
   })
 }
+
+test "without --arrange, the keep column is checked and has no effect" with scenarios {
+  with_tool(() => {
+    write_file(
+      "songs",
+      "title,length,bpm,overlap,phrase,keep\nGaroa,1:24,120,4,32,no\nSé,1:00,96,,16,yes",
+    )
+    expect run_command("songs class") == CommandResult { stdout: expected_sheet }
+
+    rows = "Sé,3:00,120,0,32,yes\nGaroa,3:00,96,0,32,first\n"
+    write_file("songs", "title,length,bpm,overlap,phrase,keep\n{rows}")
+    expect run_command("songs", input: "sprint 0:30\n")
+      == refusal(1, "songs: line 3: expected yes, no or a blank for keep")
+  })
+}

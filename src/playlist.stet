@@ -17,10 +17,12 @@ pub data Song {
   phrase: PhraseBeats = usual_phrase,
   // How far into the song its first phrase starts.
   intro: Millis = 0,
+  // Whether it stays at its place in the list when the songs are arranged.
+  is_kept: Bool = false,
 } where intro + overlap < length
 
 pub table Mistake | message: Str {
-  bad_header      | "expected the columns title, length, bpm, overlap, phrase and optionally intro"
+  bad_header      | "expected the columns title, length, bpm, overlap, phrase and optionally intro and keep"
   no_songs        | "there are no songs"
   bad_length      | "expected a length such as 3:45, above zero and at most 24 hours"
   reads_as_hours  | "the length reads as hours, so write minutes and seconds, as in 3:52, or 62:00 for a long mix"
@@ -28,6 +30,7 @@ pub table Mistake | message: Str {
   bad_overlap     | "expected an overlap in seconds, such as 7.5"
   bad_phrase      | "expected a phrase of 1 to 9999 beats"
   bad_intro       | "expected an intro in seconds, such as 0.4"
+  bad_keep        | "expected yes, no or a blank for keep"
   nothing_left    | "the intro and the overlap take up the whole song"
   buried          | "the song is shorter than the overlap of the one before it"
 }
@@ -83,7 +86,7 @@ fn next_filled(edit rows: csv.Reader) -> Bool {
 // An unknown column is refused, since a misspelled "intro" would put every cue off the beat.
 fn is_valid_header(names: [Text]) -> Bool {
   required_columns.all(name => names.has(name))
-    and names.all(name => required_columns.has(name) or name == "intro")
+    and names.all(name => required_columns.has(name) or name is "intro" | "keep")
 }
 
 data Row { names: [Text], cells: [Text] } where names.size == cells.size
@@ -103,8 +106,9 @@ fn parse_song(row: Row) -> Song {
   overlap = clock.parse(row.cell("overlap") else "0") else fail Mistake.bad_overlap
   phrase = parse_phrase(row.cell("phrase")) else fail Mistake.bad_phrase
   intro = clock.parse(row.cell("intro") else "0") else fail Mistake.bad_intro
+  is_kept = parse_keep(row.cell("keep") else "no") else fail Mistake.bad_keep
   if intro + overlap >= length { fail Mistake.nothing_left }
-  Song { title: row.cell("title") else "", length, tempo, overlap, phrase, intro }
+  Song { title: row.cell("title") else "", length, tempo, overlap, phrase, intro, is_kept }
 }
 
 // A spreadsheet saves `3:52` as `03:52:00`. This goes by the text, since it also saves `62:00` as
@@ -121,4 +125,12 @@ fn parse_tempo(text: Str) -> Tempo? { Tempo.of(try clock.parse_thousandths(text)
 fn parse_phrase(text: Str?) -> PhraseBeats? {
   digits = text else return usual_phrase
   PhraseBeats.of(try digits.parse_digits(10))
+}
+
+fn parse_keep(text: Str) -> Bool? {
+  match text.lower_ascii() {
+    "yes" => true
+    "no" => false
+    else => none
+  }
 }

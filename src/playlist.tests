@@ -162,3 +162,20 @@ test "an overlap or an intro may be whole hours" {
   song = parse(header + "a,180:00,120,1:00:00,32,01:00:00")[0]
   expect song.overlap == 3_600_000 and song.intro == 3_600_000
 }
+
+const header_with_keep = "title,Keep,length,bpm,overlap,phrase\n"
+
+test "a song is kept for a yes, and free for a no, a blank or no such column" {
+  rows = ["yes", "YES", " Yes ", "no", "NO", "", " "].map(cell => "a,{cell},60,120,,\n")
+  expect parse(header_with_keep + rows.join("")).map(song => song.is_kept)
+    == [true, true, true, false, false, false, false]
+  expect not parse(header + "a,60,120,,,")[0].is_kept
+}
+
+test "anything else under keep is a mistake" {
+  cell = each("first", "y", "sim", "1", "true", "yes no")
+  expect parse(header_with_keep + "a,yes,60,120,,\nb,{cell},60,120,,") fails BadRow {
+    line: 3,
+    mistake: :bad_keep,
+  }
+}
