@@ -81,6 +81,33 @@ pub fn draw_tiny(edit rng: Rng, interval_count: Int, grain: Int) -> Class {
   Class { songs, intervals, limits }
 }
 
+// A class for arranging, whose times are a few grains each. Its songs often tie, some are kept, and
+// some are too short to follow others. The music may end before the class does, or long after it.
+pub fn draw_medley(edit rng: Rng, song_count: Int, grain: Int) -> Class {
+  tempos: List<Int> = [96_000, 99_499, 99_500, 120_000, 140_000, 170_000]
+  var songs = List<Song>()
+  for position in 0..song_count {
+    length = between(edit rng, max(songs.last()?.overlap else 0, grain), 12 * grain, grain)
+    overlap = rng.below(2) * between(edit rng, 0, length - grain, grain)
+    songs.push(Song {
+      title: "Song {position}",
+      length,
+      tempo: tempos[rng.below(tempos.size)],
+      overlap,
+      intro: rng.below(2) * between(edit rng, 0, length - overlap - grain, grain),
+      is_kept: rng.below(4) == 0,
+    })
+  }
+
+  intervals = List.filled_by(1 + rng.below(2 * song_count), position => Interval {
+    ..draw_interval(edit rng, position, 1000),
+    length: between(edit rng, grain, 8 * grain, grain),
+    minimum: none,
+  })
+
+  Class { songs, intervals, limits: usual }
+}
+
 pub fn Class.playlist_file(self) -> Text {
   var text = "title,length,bpm,overlap,intro,phrase\n"
   for song in @songs {

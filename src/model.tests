@@ -107,6 +107,24 @@ pub fn speed(song: Song, interval: Interval) -> Text {
   "{best} {pace}{if miss > 0 { "!" } else { "" }}"
 }
 
+// The sprint time and the other time in range, from trying a cue at each grain of the class. Every
+// time in the songs and the intervals has to be whole grains.
+pub fn time_in_range(songs: [Song], intervals: [Interval], grain: Int) -> (Int, Int) {
+  played = play(songs)
+  var sprint = 0, other = 0, time = 0
+  for interval in intervals {
+    for _ in 0..interval.length / grain {
+      if cued_song(played, time) is some(heard) and not speed(heard.song, interval).has('!') {
+        if interval.kind == :sprint { sprint += grain } else { other += grain }
+      }
+
+      time += grain
+    }
+  }
+
+  (sprint, other)
+}
+
 pub fn seconds(millis: Int) -> Text { (F64(millis) / 1000.0).to_fixed(3) }
 
 fn minutes(millis: Int) -> Text {

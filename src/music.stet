@@ -149,6 +149,15 @@ spec fn Music.leads(self, index: Int, time: Int) -> Bool {
   track.is_playing(time) and has_taken_over and not is_replaced
 }
 
+// A cue takes this song at any time before `until`.
+pub data Lead { song: Song, until: Int }
+
+// Returns the song for a cue at that time, or none once the playlist has ended.
+pub fn Music.lead_at(self, time: Int) -> Lead? {
+  track = try @tracks.get(@tracks.partition_point(track => track.end <= time))
+  Lead { song: track.song, until: track.end }
+}
+
 // From `start` on, riders follow this song, or none once the playlist has ended.
 pub data Passage { start: Int, song: Song? }
 
