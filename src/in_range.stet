@@ -13,6 +13,10 @@ pub fn Score.plus(self, more: Score) -> Score {
   Score { sprint: @sprint + more.sprint, other: @other + more.other }
 }
 
+pub fn Score.minus(self, less: Score) -> Score {
+  Score { sprint: @sprint - less.sprint, other: @other - less.other }
+}
+
 // Some of an interval's time, counted under its kind.
 pub fn time_of(interval: Interval, millis: Int) -> Score {
   if interval.kind == :sprint { Score { sprint: millis } } else { Score { other: millis } }

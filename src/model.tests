@@ -125,6 +125,37 @@ pub fn time_in_range(songs: [Song], intervals: [Interval], grain: Int) -> (Int, 
   (sprint, other)
 }
 
+// Every order that leaves the kept songs in their places, and has none that's shorter than the
+// overlap before it.
+fn allowed_orders(songs: [Song]) -> List<List<Int>> {
+  var orders: List<List<Int>> = [[]]
+  for place, usual_song in songs {
+    var longer = List<List<Int>>()
+    for order in orders {
+      for position, song in songs {
+        moves_kept_song = position != place and (song.is_kept or usual_song.is_kept)
+        is_buried = order.last() is some(previous) and song.length < songs[previous].overlap
+        if not (order.has(position) or moves_kept_song or is_buried) {
+          longer.push(order + [position])
+        }
+      }
+    }
+
+    orders = longer
+  }
+
+  orders
+}
+
+pub fn best_order(songs: [Song], intervals: [Interval], grain: Int) -> List<Int> {
+  ranked = allowed_orders(songs).map(order => {
+    (sprint, other) = time_in_range(order.map(position => songs[position]), intervals, grain)
+    (-sprint, -other, order)
+  })
+
+  (ranked.min() else panic("the file's own order is allowed")).2
+}
+
 pub fn seconds(millis: Int) -> Text { (F64(millis) / 1000.0).to_fixed(3) }
 
 fn minutes(millis: Int) -> Text {
