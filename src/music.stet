@@ -49,6 +49,13 @@ pub fn Music.new(songs: [Song]) -> Music {
   Music { tracks, end }
 }
 
+pub fn Music.songs(self) -> List<Song> { @tracks.map(track => track.song) }
+
+// When the song at that place in the list begins to play.
+pub fn Music.start_of(self, place: Int) -> Int {
+  @tracks[place].first_beat - @tracks[place].song.intro
+}
+
 // A minute in milliseconds, scaled as a Tempo is.
 const scaled_minute = 60_000_000
 
