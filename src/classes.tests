@@ -109,10 +109,11 @@ pub fn draw_medley(edit rng: Rng, song_count: Int, grain: Int) -> Class {
 }
 
 pub fn Class.playlist_file(self) -> Text {
-  var text = "title,length,bpm,overlap,intro,phrase\n"
+  var text = "title,length,bpm,overlap,intro,phrase,keep\n"
   for song in @songs {
     thousandths: List<Int> = [song.length, song.tempo, song.overlap, song.intro]
-    text += "{song.title},{thousandths.map(seconds).join(",")},{song.phrase}\n"
+    keep = if song.is_kept { "yes" } else { "" }
+    text += "{song.title},{thousandths.map(seconds).join(",")},{song.phrase},{keep}\n"
   }
 
   text

@@ -1,13 +1,15 @@
 // cuesnap PLAYLIST [WORKOUT]
 //
 // Reads the whole playlist, and then the workout a line at a time. Each interval is printed as
-// soon as it's settled.
+// soon as it's settled. With --arrange, the intervals are held until the last one has been read.
 import cli
 import csv
 import io
 import system
+import ./arrangement
 import ./clock { Seconds }
 import ./music { Music }
+import ./ordering { max_free_songs }
 import ./planner { Lookahead, Planner }
 import ./playlist
 import ./rules { is_whole_class, keeps_limits, intervals_of }
@@ -23,6 +25,7 @@ data Options {
   max_drift: Seconds = Seconds { millis: 10_000 },  // how far total effort or recovery may stray
   flex: Percent = 25,  // how much an interval may shrink, or an effort grow
   lookahead: Lookahead = 4,  // how many cues to weigh together
+  arrange: Bool,  // put the songs in the order that suits the workout, and print it first
 }
 
 Options is cli.Cli {
@@ -104,7 +107,13 @@ fn run(options: Options) {
     any Sheet.summary(_, _) returned totals { io.printed() == rows_made() + totals.bytes }
   }
 
-  music = read_music(options.playlist)
+  var music = read_music(options.playlist)
+  if options.arrange and ordering.free_count(music.songs()) > max_free_songs {
+    advice =
+      "at most {max_free_songs} songs may be free to move, so mark some with yes in a keep column"
+    fail bad_input(options.playlist.text(), advice)
+  }
+
   limits = Limits {
     shift: options.max_shift.millis,
     drift: options.max_drift.millis,
@@ -114,6 +123,7 @@ fn run(options: Options) {
   file = options.workout?.file()
   source = file?.text() else "standard input"
   var planner = Planner(limits, options.lookahead), sheet = Sheet(), line_number = 0
+  var held = List<Interval>()
   var input = io.reader_or_stdin(file?.path())
   while input.read_line() is some(line) {
     invariant planner.limits() == options.limits() and planner.given() == sheet.slots
@@ -126,8 +136,20 @@ fn run(options: Options) {
       fail bad_input(source, "line {line_number}: {mistake.message}")
     }
 
-    if interval is some(next) and planner.add(next, music) is some(slot) {
+    next = interval else continue
+    if options.arrange {
+      held.push(next)
+    } else if planner.add(next, music) is some(slot) {
       print(sheet.add(slot, music))
+    }
+  }
+
+  if not held.is_empty() {
+    arranged = arrangement.arrange(music, held)
+    print(arranged.listing())
+    music = arranged.music
+    for interval in held {
+      if planner.add(interval, music) is some(slot) { print(sheet.add(slot, music)) }
     }
   }
 

@@ -156,6 +156,25 @@ pub fn best_order(songs: [Song], intervals: [Interval], grain: Int) -> List<Int>
   (ranked.min() else panic("the file's own order is allowed")).2
 }
 
+// What --arrange prints above the blank line, if it chooses this order.
+pub fn listing(songs: [Song], order: [Int], intervals: [Interval], grain: Int) -> Text {
+  arranged = order.map(position => songs[position])
+  class = intervals.sum(interval => Int(interval.length))
+  var text = "PLAY      START  WAS  SONG\n"
+  for i, Played { song, start, .. } in play(arranged) {
+    begins = if start >= class { "spare" } else { minutes(start) }
+    text += "{i + 1}".pad_start(4) + begins.pad_start(11) + "{order[i] + 1}".pad_start(5)
+    text += "  [{song.title}]\n"
+  }
+
+  sprints = intervals.filter(interval => interval.kind == :sprint).sum(sprint => Int(sprint.length))
+  now = time_in_range(arranged, intervals, grain)
+  was = time_in_range(songs, intervals, grain)
+  text += "Sprint time in range: {minutes(now.0)} of {minutes(sprints)}, was {minutes(was.0)}\n"
+  text
+    + "Other time in range: {minutes(now.1)} of {minutes(class - sprints)}, was {minutes(was.1)}\n"
+}
+
 pub fn seconds(millis: Int) -> Text { (F64(millis) / 1000.0).to_fixed(3) }
 
 fn minutes(millis: Int) -> Text {
