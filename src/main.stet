@@ -6,7 +6,7 @@ import cli
 import csv
 import io
 import system
-import ./arrangement
+import ./arrangement { Arrangement }
 import ./clock { Seconds }
 import ./music { Music }
 import ./ordering { max_free_songs }
@@ -83,6 +83,26 @@ spec fn rows_made() -> [u8] {
   Sheet.add.calls.flat_map(call => (call.result else "").bytes)
 }
 
+// The sheet goes by the playlist that was read, or with --arrange, by its order for the whole
+// workout.
+spec fn is_class_music(heard: Music, options: Options) -> Bool {
+  any read_music(file) returned own {
+    file == options.playlist
+      and if options.arrange {
+        last arrangement.arrange(given, intervals) returned arranged
+          and given == own
+          and intervals == intervals_read()
+          and heard == arranged.music
+      } else {
+        heard == own
+      }
+  }
+}
+
+spec fn listing_made() -> [u8] {
+  Arrangement.listing.calls.flat_map(call => (call.result else "").bytes)
+}
+
 fn run(options: Options) {
   // Each row keeps the user's limits, even if a mistake in a later line stops the run.
   claim before Sheet.add(sheet, slot, _) {
@@ -98,13 +118,30 @@ fn run(options: Options) {
       and is_whole_class(sheet.slots, intervals_read(), options.limits())
   }
 
-  // Every row, and the totals, go by the playlist that was read.
-  claim before Sheet.add(_, _, heard) { read_music(options.playlist) returned heard }
-  claim before Sheet.summary(_, heard) { read_music(options.playlist) returned heard }
+  // The cues, the rows and the totals go by the playlist that was read, in the chosen order.
+  claim before Sheet.add(_, _, heard) { is_class_music(heard, options) }
+  claim before Sheet.summary(_, heard) { is_class_music(heard, options) }
+  claim before Planner.add(_, _, heard) { is_class_music(heard, options) }
+  claim before Planner.finish(_, heard) {
+    intervals_read().is_empty() or is_class_music(heard, options)
+  }
 
-  // It prints every row, once and in order, and then the totals.
+  // With --arrange, nothing is printed until the whole workout has been read, with no mistake.
+  claim before print(_) {
+    if options.arrange {
+      last io.Reader.read_line returned none and workout.parse_line never failed
+    }
+  }
+
+  // That order is listed once with --arrange, and never without.
+  claim before Arrangement.listing(listed) { last arrangement.arrange returned listed }
+  claim if succeeds { Arrangement.listing.calls.size == Int(options.arrange) }
+
+  // It prints any listing, then every row, once and in order, and then the totals.
   claim if succeeds {
-    any Sheet.summary(_, _) returned totals { io.printed() == rows_made() + totals.bytes }
+    any Sheet.summary(_, _) returned totals {
+      io.printed() == listing_made() + rows_made() + totals.bytes
+    }
   }
 
   var music = read_music(options.playlist)
@@ -127,7 +164,13 @@ fn run(options: Options) {
   var input = io.reader_or_stdin(file?.path())
   while input.read_line() is some(line) {
     invariant planner.limits() == options.limits() and planner.given() == sheet.slots
-    invariant planner.taken() == intervals_read() and workout.parse_line never failed
+    invariant if options.arrange {
+      planner.taken().is_empty() and Sheet.add never called
+    } else {
+      held.is_empty()
+    }
+
+    invariant planner.taken() + held == intervals_read() and workout.parse_line never failed
     invariant workout.parse_line.calls.size == io.Reader.read_line.calls.size
     invariant sheet.slots.size == Sheet.add.calls.size and io.printed() == rows_made()
 
@@ -148,7 +191,12 @@ fn run(options: Options) {
     arranged = arrangement.arrange(music, held)
     print(arranged.listing())
     music = arranged.music
-    for interval in held {
+    for i, interval in held {
+      invariant planner.limits() == options.limits() and planner.given() == sheet.slots
+      invariant planner.taken() == held[..i]
+      invariant sheet.slots.size == Sheet.add.calls.size
+        and io.printed() == listing_made() + rows_made()
+
       if planner.add(interval, music) is some(slot) { print(sheet.add(slot, music)) }
     }
   }
@@ -156,13 +204,17 @@ fn run(options: Options) {
   rest = planner.finish(music)
   for i, slot in rest {
     invariant sheet.slots + rest[i..] == planner.given()
-    invariant sheet.slots.size == Sheet.add.calls.size and io.printed() == rows_made()
+    invariant sheet.slots.size == Sheet.add.calls.size
+      and io.printed() == listing_made() + rows_made()
 
     print(sheet.add(slot, music))
   }
 
   if sheet.is_empty() { fail bad_input(source, "there are no intervals") }
+  spec before_totals = listing_made() + rows_made()
+  prove io.printed() == before_totals
   print(sheet.summary(music))
+  prove any Sheet.summary(_, _) returned totals { io.printed() == before_totals + totals.bytes }
 }
 
 fn main() -> u8 {

@@ -49,7 +49,11 @@ pub fn Music.new(songs: [Song]) -> Music {
   Music { tracks, end }
 }
 
-pub fn Music.songs(self) -> List<Song> { @tracks.map(track => track.song) }
+pub fn Music.songs(self) -> List<Song> {
+  claim @is_made_of(result)
+
+  @tracks.map(track => track.song)
+}
 
 // When the song at that place in the list begins to play.
 pub fn Music.start_of(self, place: Int) -> Int {
@@ -156,11 +160,23 @@ spec fn Music.leads(self, index: Int, time: Int) -> Bool {
   track.is_playing(time) and has_taken_over and not is_replaced
 }
 
+// The song for a cue at that time, or none once the playlist has ended.
+pub spec fn Music.song_at(self, time: Int) -> Song? {
+  @tracks[try @tracks.find_where(track => time < track.end)].song
+}
+
 // A cue takes this song at any time before `until`.
 pub data Lead { song: Song, until: Int }
 
-// Returns the song for a cue at that time, or none once the playlist has ended.
 pub fn Music.lead_at(self, time: Int) -> Lead? {
+  claim match result {
+    some(lead) => time < lead.until
+      and every later in time..lead.until { @song_at(later) == lead.song }
+    none => every later: Int {
+      if later >= time { @song_at(later) is none }
+    }
+  }
+
   track = try @tracks.get(@tracks.partition_point(track => track.end <= time))
   Lead { song: track.song, until: track.end }
 }
@@ -174,6 +190,7 @@ pub fn Music.passages(self, from: Int, to: Int) -> List<Passage> {
   require from >= 0
 
   claim result.first()?.start == from
+  claim result[0].song == @song_at(from)
 
   // Riders never follow a song that has ended or hasn't begun, or go without while there's music.
   claim every passage in result { @plays(passage.song, passage.start) }
