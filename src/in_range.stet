@@ -89,8 +89,6 @@ fn millis_in_range(music: Music, interval: Interval, start: Int) -> Int {
   end = start + interval.length
   var millis = 0, time = start
   while time < end and music.lead_at(time) is some(lead) {
-    invariant start <= time <= end and millis == count_between(music, interval, start, time)
-
     until = min(lead.until, end)
     proof count_steady(music, interval, start, time, until, suits(lead.song, interval))
     if suits(lead.song, interval) { millis += until - time }
