@@ -151,6 +151,7 @@ test "a song's length is read as it was meant, or refused" (minutes: Minutes, se
 }
 
 test "a length is only refused as hours from one hour, and with no seconds at all" {
+  expect_length("00:45:00", 2_700_000)
   expect_length("00:59:00", 3_540_000)
   expect_length("1:00:00", none)
   expect_length("1:00:00.001", 3_600_001)

@@ -189,3 +189,8 @@ test "the kind of space never changes how a line is read" (seed: u64) {
     expect outcome(space + mixed.join("")) == plain
   }
 }
+
+test "a zero-width space is part of a word" {
+  expect parse_line("recovery 1:00 min\u{200b} 0:30")
+    == Interval { kind: :recovery, length: 60_000, label: "min\u{200b} 0:30" }
+}
