@@ -1,7 +1,11 @@
 # Notes
 
 ## Open questions
-None.
+- May a `ready` row name a song that hasn't begun to play? The count-in ticket gives the row the
+  sprint's song, but rule 7 says that a row's song is playing at its time. They clash when a sprint
+  starts with a new song, or early in its intro. Rule 7 is kept, so the row waits until that song
+  begins. With no overlap and no intro, that's the sprint's own START, which gives no warning. For
+  the full count-in there, rule 7 would need an exception for `ready` rows.
 
 ## Rules that must always hold
 1. My cues come in the order that I wrote them, and none is lost.
@@ -22,6 +26,8 @@ None.
     range, and then by which song is earlier in my file.
 12. The sheet for the new order is exactly the one that I'd get by putting my file's rows in that
     order and running without `--arrange`.
+13. Taking out the `ready` rows leaves exactly what I'd get without `--count-in`.
+14. START never goes backward as I read down the sheet.
 
 ## Other rules
 - The defaults are 10 seconds of shift, 10 seconds of drift, and a minimum of three quarters of the
@@ -36,6 +42,10 @@ None.
 - An interval that began under the old song shows the new one at its first beat, which is when
   riders change speed. If the interval ends by then, it has no such row.
 - An intro has no beats.
+- A `ready` row is never earlier than the row above it, even if that's a change of song, or than the
+  moment that the sprint's song begins to play. A song that's listed twice counts as two songs.
+- A count-in is a length of time at the sprint's tempo, so it may start between beats, or in an intro
+  or an overlap.
 - The `!`, and the line under the totals that explains it, follow the speeds that are printed.
 - Within the limits, the search wants first the most sprints on phrase starts, then the most cues of
   any kind on them, then the most on beats, and then the smallest debts, changes and moves. So a debt
