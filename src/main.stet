@@ -14,7 +14,7 @@ import ./planner { Lookahead, Planner }
 import ./playlist
 import ./rules { is_whole_class, keeps_limits, intervals_of }
 import ./schedule { Limits, Percent }
-import ./sheet { Sheet }
+import ./sheet { CountIn, Sheet }
 import ./workout { Interval }
 
 // Moves a cycling class's cues onto the phrases of its playlist.
@@ -25,6 +25,7 @@ data Options {
   max_drift: Seconds = Seconds { millis: 10_000 },  // how far total effort or recovery may stray
   flex: Percent = 25,  // how much an interval may shrink, or an effort grow
   lookahead: Lookahead = 4,  // how many cues to weigh together
+  count_in: CountIn = 0,  // how many beats ahead of each sprint to add a ready row, or 0 for none
   arrange: Bool,  // put the songs in the order that suits the workout, and print it first
 }
 
@@ -34,7 +35,8 @@ Options is cli.Cli {
   max_shift as "--max-shift SECONDS",
   max_drift as "--max-drift SECONDS",
   flex as "--flex PERCENT",
-  lookahead as "--lookahead CUES"
+  lookahead as "--lookahead CUES",
+  count_in as "--count-in BEATS"
 }
 
 const exit_bad_input: u8 = 1
@@ -159,7 +161,7 @@ fn run(options: Options) {
 
   file = options.workout?.file()
   source = file?.text() else "standard input"
-  var planner = Planner(limits, options.lookahead), sheet = Sheet(), line_number = 0
+  var planner = Planner(limits, options.lookahead), sheet = Sheet(options.count_in), line_number = 0
   var held = List<Interval>()
   var input = io.reader_or_stdin(file?.path())
   while input.read_line() is some(line) {

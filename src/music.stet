@@ -63,10 +63,13 @@ pub fn Music.start_of(self, place: Int) -> Int {
 // A minute in milliseconds, scaled as a Tempo is.
 const scaled_minute = 60_000_000
 
-// Each beat is rounded by itself, so that the error doesn't grow through a song.
-fn Track.beat_time(self, number: Int) -> Int {
-  @first_beat + (number * scaled_minute + @song.tempo / 2) / @song.tempo
+// How long that many beats take, to the nearest millisecond. A half rounds up.
+fn Track.length_of(self, beats: Int) -> Int {
+  (beats * scaled_minute + @song.tempo / 2) / @song.tempo
 }
+
+// Each beat is rounded by itself, so that the error doesn't grow through a song.
+fn Track.beat_time(self, number: Int) -> Int { @first_beat + @length_of(number) }
 
 // This is the song's beat with that number, to the nearest millisecond, and the song still leads.
 spec fn Track.is_beat(self, number: Int, beat: Beat) -> Bool {
@@ -179,6 +182,14 @@ pub fn Music.lead_at(self, time: Int) -> Lead? {
 
   track = try @tracks.get(@tracks.partition_point(track => track.end <= time))
   Lead { song: track.song, until: track.end }
+}
+
+// Counts back from a cue at the tempo of its song, but not to before that song begins to play.
+// Returns none if the cue has no music.
+pub fn Music.count_back(self, time: Int, beats: Int) -> Int? {
+  place = @tracks.partition_point(track => track.end <= time)
+  track = try @tracks.get(place)
+  max(time - track.length_of(beats), @start_of(place))
 }
 
 // From `start` on, riders follow this song, or none once the playlist has ended.

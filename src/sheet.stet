@@ -7,10 +7,16 @@ import ./playlist { Song }
 import ./rules { actual_total, counts_as, planned_total }
 import ./schedule { Slot }
 
+// How many beats ahead of a sprint its ready row is. With 0, it has none.
+pub type CountIn = Int where 0 <= it <= 64
+
 data Total { planned: Int = 0, actual: Int = 0 }
 data Hits { on_phrase: Int = 0, cues: Int = 0 }
 
 pub type Sheet {
+  pub readonly count_in: CountIn,
+  // The START of the latest row.
+  latest_start: Int,
   class: Total,
   effort: Total,
   recovery: Total,
@@ -29,10 +35,12 @@ spec fn Total.adds_up(self, slots: [Slot]) -> Bool {
   @planned == planned_total(slots) and @actual == actual_total(slots)
 }
 
-pub fn Sheet.new() -> Sheet {
+pub fn Sheet.new(count_in: CountIn) -> Sheet {
   claim result.slots.is_empty() and result.cues.on_phrase == 0 and result.sprints.on_phrase == 0
 
   Sheet {
+    count_in,
+    latest_start: 0,
     class: Total {},
     effort: Total {},
     recovery: Total {},
@@ -74,8 +82,14 @@ fn stretches(slot: Slot, music: Music) -> List<Stretch> {
   })
 }
 
-// Returns the interval's row, and one more for each change of song inside it. The first interval
-// also brings the heading.
+// The START of the ready row that goes above the next slot's own row, if it gets one.
+fn Sheet.ready_start(self, slot: Slot, music: Music) -> Int? {
+  if @count_in == 0 or slot.interval.kind != :sprint or @is_empty() { return none }
+  max(try music.count_back(slot.start.time, @count_in), @latest_start)
+}
+
+// Returns any ready row, the interval's row, and one more for each change of song inside it. The
+// first interval also brings the heading.
 pub fn Sheet.add(edit self, slot: Slot, music: Music) -> Text {
   claim @slots == old @slots + [slot]
 
@@ -93,26 +107,37 @@ pub fn Sheet.add(edit self, slot: Slot, music: Music) -> Text {
     text += row(timing("START", "LENGTH", "MOVED", "CHANGE", "ON"), "RPM", "CUE", "")
   }
 
+  ready = @ready_start(slot, music)
   landing = music.landing_at(slot.start.time)
   @count(slot, landing)
   for i, stretch in stretches(slot, music) {
     if stretch.speed?.is_in_range == false { @has_rpm_out_of_range = true }
-    start = clock.format(stretch.start)
     speed = describe_speed(stretch.speed)
     song = "[{stretch.song?.title else "no music"}]"
     if i > 0 {
-      text += row(timing(start, "", "", "", ""), speed, "", song)
+      text += row(timing(@start_row(stretch.start), "", "", "", ""), speed, "", song)
       continue
+    }
+
+    words = "{slot.interval.label} {song}"
+    if ready is some(time) {
+      text += row(timing(@start_row(time), "", "", "", ""), speed, "ready", words.trim_start())
     }
 
     length = clock.format(slot.length())
     moved = clock.format_change(slot.start.shift())
     change = clock.format_change(slot.length() - slot.interval.length)
-    times = timing(start, length, moved, change, landing_name(landing))
-    text += row(times, speed, slot.interval.kind.name, "{slot.interval.label} {song}".trim_start())
+    times = timing(@start_row(stretch.start), length, moved, change, landing_name(landing))
+    text += row(times, speed, slot.interval.kind.name, words.trim_start())
   }
 
   text
+}
+
+// Returns the START column of the next row.
+fn Sheet.start_row(edit self, time: Int) -> Text {
+  @latest_start = time
+  clock.format(time)
 }
 
 // The columns have fixed widths, since a row is printed before the later ones are known.

@@ -34,7 +34,7 @@ test "every row names a song that's playing, with its speed, and a ! is explaine
   songs = songs_of(song_samples)
   played = model.play(songs)
   music = Music(songs)
-  var sheet = Sheet(), start = Position {}, printed = ""
+  var sheet = Sheet(0), start = Position {}, printed = ""
   var times: List<Int> = [0]
   for sample in samples {
     interval = sample.interval()
