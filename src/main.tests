@@ -778,6 +778,7 @@ test "a drawn class gets the best order, and the sheet for a file in that order"
   drawn = classes.draw_medley(edit rng, song_count, 1000)
   limits = classes.draw(edit rng, 1).options()
   options = "--lookahead {1 + rng.below(4)} {limits}"
+  count_in = 1 + rng.below(8)
   order = model.best_order(drawn.songs, drawn.intervals, 1000)
   by_hand = classes.Class { ..drawn, songs: order.map(position => drawn.songs[position]) }
   with_tool(() => {
@@ -785,9 +786,11 @@ test "a drawn class gets the best order, and the sheet for a file in that order"
     write_file("by_hand", by_hand.playlist_file())
     write_file("class", drawn.workout_file())
     listing = model.listing(drawn.songs, order, drawn.intervals, 1000)
-    sheet = run_command("by_hand class {options}").stdout
-    expect run_command("songs class --arrange {options}")
-      == CommandResult { stdout: "{listing}\n{sheet}" }
+    for counting in ["", "--count-in {count_in}"] {
+      sheet = run_command("by_hand class {options} {counting}").stdout
+      expect run_command("songs class --arrange {options} {counting}")
+        == CommandResult { stdout: "{listing}\n{sheet}" }
+    }
   })
 }
 
@@ -1012,5 +1015,51 @@ test "a ready row waits until the sprint's song is playing, and no longer" with 
     write_file("songs", "title,length,bpm,overlap,phrase,intro\n{rows}")
     outcome = run_command("songs --max-shift 0 --count-in 8", input: "flat 1:00\nsprint 0:16")
     expect model.unpadded(outcome.stdout)[2] == "{start} 120 beat ready [Sé]"
+  })
+}
+
+test "a count-in only adds ready rows, in order of time and under a song that's playing" (seed: u64)
+    with scenarios {
+  set_time_limit(120s)
+  var rng = random.new(seed)
+  interval_count = 2 + rng.below(9)
+  drawn = classes.draw(edit rng, interval_count)
+  command = "songs class --lookahead {1 + rng.below(3)} {drawn.options()}"
+  count_in = 1 + rng.below(64)
+  with_tool(() => {
+    write_file("songs", drawn.playlist_file())
+    write_file("class", drawn.workout_file())
+    outcome = run_command("{command} --count-in {count_in}")
+    expect outcome.exit_code == 0 and outcome.stderr == ""
+
+    others = outcome.stdout.lines().filter(line => not line.contains(" ready "))
+    expect others.join("\n") + "\n" == run_command(command).stdout
+
+    lines = model.unpadded(outcome.stdout)
+    rows = lines.filter(line => line.ends_with("]"))
+    expect rows.map(start_of).is_sorted()
+    for row in rows.filter(line => line.contains(" ready ")) {
+      expect model.play(drawn.songs).any(heard => {
+        row.ends_with("[{heard.song.title}]") and heard.start <= start_of(row) < heard.end
+      })
+    }
+
+    cues = rows.filter(row => row.contains(" Cue ") and not row.contains(" ready "))
+    times = cues.map(start_of) + [drawn.intervals.sum(interval => Int(interval.length))]
+    expect lines == model.sheet(drawn.songs, drawn.intervals, times, count_in)
+  })
+}
+
+test "a ready row is printed with its sprint, as the workout is read" with scenarios {
+  with_tool(() => {
+    process = start_command("songs --lookahead 1 --count-in 8")
+    process.type_text("warmup 60\nsprint 30\n")
+    expect becomes_true(1s, () => process.stdout().contains("warmup"))
+    expect not process.stdout().contains("ready")
+    process.type_text("recovery 30\n")
+    expect becomes_true(1s, () => process.stdout().contains("sprint"))
+    expect process.stdout().contains("ready")
+    process.close_input()
+    expect process.wait_for_exit(1s) == 0
   })
 }

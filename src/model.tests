@@ -190,12 +190,21 @@ pub fn unpadded(text: Str) -> List<Text> { text.lines().map(line => line.words()
 
 data Ride { interval: Interval, length: Int, landing: Landing }
 
+// When to count in a sprint that starts at `from`, under a row that starts at `above`.
+fn ready_time(heard: Played, from: Int, above: Int, beats: Int) -> Int {
+  exact = F64(beats * 60_000_000) / F64(heard.song.tempo)
+  var time = from - (exact.round().to_int() else panic("it's small"))
+  if time < above { time = above }
+  if time < heard.start { time = heard.start }
+  time
+}
+
 // The whole sheet, unpadded, if the intervals run between these times.
-pub fn sheet(songs: [Song], intervals: [Interval], times: [Int]) -> List<Text> {
+pub fn sheet(songs: [Song], intervals: [Interval], times: [Int], count_in: Int = 0) -> List<Text> {
   played = play(songs)
   beats = every_beat(songs)
   moments = (played.map(song => song.first_beat) + played.map(song => song.end)).sorted()
-  var text = "START LENGTH MOVED CHANGE ON RPM CUE\n", rides = List<Ride>()
+  var text = "START LENGTH MOVED CHANGE ON RPM CUE\n", rides = List<Ride>(), above = 0
   for i, interval in intervals {
     (from, to) = (times[i], times[i + 1])
     ride = Ride { interval, length: to - from, landing: landing(beats, from) }
@@ -204,6 +213,13 @@ pub fn sheet(songs: [Song], intervals: [Interval], times: [Int]) -> List<Text> {
     timing = "{minutes(ride.length)} {change(moved)} {change(ride.length - interval.length)} {on}"
     for (time, followed) in rows(played, from, moments.filter(moment => from < moment < to)) {
       rpm = followed.map(heard => speed(heard.song, interval)) else "-"
+      is_counted_in = count_in > 0 and interval.kind == :sprint and i > 0 and time == from
+      if is_counted_in and followed is some(heard) {
+        ready = ready_time(heard, from, above, count_in)
+        text += "{minutes(ready)} {rpm} ready {interval.label} [{heard.song.title}]\n"
+      }
+
+      above = time
       middle = if time == from {
         "{timing} {rpm} {interval.kind.name} {interval.label}"
       } else {

@@ -63,6 +63,31 @@ test "every row names a song that's playing, with its speed, and a ! is explaine
   expect model.unpadded(printed + summary) == model.sheet(songs, intervals, times)
 }
 
+// Any count-in is longer than these songs, so it stops at the row above or where its song begins.
+test "a ready row stops at the very millisecond that it has to" (
+  song_samples: List<SongSample>,
+  first: IntervalSample,
+  later: List<IntervalSample>,
+  count_in: CountIn,
+) {
+  songs = songs_of(song_samples)
+  music = Music(songs)
+  intervals =
+    [first.interval()] + later.map(sample => Interval { ..sample.interval(), kind: :sprint })
+  var sheet = Sheet(count_in), start = Position {}, printed = ""
+  var times: List<Int> = [0]
+  for interval in intervals {
+    time = start.time + interval.length
+    end = Position { planned: time, time }
+    printed += sheet.add(Slot { interval, start, end }, music)
+    times.push(time)
+    start = end
+  }
+
+  expect model.unpadded(printed + sheet.summary(music))
+    == model.sheet(songs, intervals, times, count_in)
+}
+
 // Reads the START and RPM columns by their fixed positions.
 fn expect_row(line: Str, time: Int, followed: Played?, interval: Interval) {
   expect clock.parse(line[..9].trim()) == time
