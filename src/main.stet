@@ -112,6 +112,9 @@ fn run(options: Options) {
       and keeps_limits(sheet.slots + [slot], options.limits())
   }
 
+  // Sprints are counted in as the user asked.
+  claim before Sheet.add(sheet, _, _) { sheet.count_in == options.count_in }
+
   // The totals come only after the last line, when the sheet has the whole class.
   claim before Sheet.summary(sheet, _) {
     last io.Reader.read_line returned none

@@ -184,9 +184,30 @@ pub fn Music.lead_at(self, time: Int) -> Lead? {
   Lead { song: track.song, until: track.end }
 }
 
+// The count starts that many beats before the cue, to the nearest millisecond, unless the cue's
+// song begins later than that, or `earliest` is.
+pub spec fn Music.is_count(self, start: Int, time: Int, beats: Int, earliest: Int) -> Bool {
+  place = @tracks.find_where(track => time < track.end) else return false
+  track = @tracks[place]
+  length = (2 * beats * 60_000_000 + track.song.tempo) / (2 * track.song.tempo)
+  start == max(max(time - length, track.starts_playing()), earliest)
+}
+
 // Counts back from a cue at the tempo of its song, but not to before that song begins to play.
 // Returns none if the cue has no music.
 pub fn Music.count_back(self, time: Int, beats: Int) -> Int? {
+  require time >= 0, beats >= 0
+
+  claim (result is none) == (@song_at(time) is none)
+  claim if result is some(start) {
+    every earliest: Int { @is_count(max(start, earliest), time, beats, earliest) }
+  }
+
+  // The cue's song is playing all the way from there to the cue.
+  claim if result is some(start) {
+    start <= time and every later in start..=time { @plays(@song_at(time), later) }
+  }
+
   place = @tracks.partition_point(track => track.end <= time)
   track = try @tracks.get(place)
   max(time - track.length_of(beats), @start_of(place))

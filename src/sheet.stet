@@ -26,6 +26,7 @@ pub type Sheet {
   // Every slot that's been added.
   pub readonly slots: ProofOnly<List<Slot>>,
 }
+  claim 0 <= @latest_start <= @class.actual
   claim @class.adds_up(@slots) and @cues.cues == @slots.size
   claim @effort.adds_up(@slots.filter(slot => counts_as(slot.interval.kind) == :effort))
   claim @recovery.adds_up(@slots.filter(slot => counts_as(slot.interval.kind) == :recovery))
@@ -37,6 +38,7 @@ spec fn Total.adds_up(self, slots: [Slot]) -> Bool {
 
 pub fn Sheet.new(count_in: CountIn) -> Sheet {
   claim result.slots.is_empty() and result.cues.on_phrase == 0 and result.sprints.on_phrase == 0
+  claim result.count_in == count_in
 
   Sheet {
     count_in,
@@ -84,6 +86,18 @@ fn stretches(slot: Slot, music: Music) -> List<Stretch> {
 
 // The START of the ready row that goes above the next slot's own row, if it gets one.
 fn Sheet.ready_start(self, slot: Slot, music: Music) -> Int? {
+  proved require @latest_start <= slot.start.time
+
+  spec song = music.song_at(slot.start.time)
+  claim (result is not none)
+    == (@count_in > 0 and slot.interval.kind == :sprint and @slots.size > 0 and song is not none)
+  claim if result is some(start) {
+    music.is_count(start, slot.start.time, @count_in, @latest_start)
+  }
+
+  // The warning never comes after the sprint, or names a song that isn't playing.
+  claim if result is some(start) { start <= slot.start.time and music.plays(song, start) }
+
   if @count_in == 0 or slot.interval.kind != :sprint or @is_empty() { return none }
   max(try music.count_back(slot.start.time, @count_in), @latest_start)
 }
@@ -91,10 +105,20 @@ fn Sheet.ready_start(self, slot: Slot, music: Music) -> Int? {
 // Returns any ready row, the interval's row, and one more for each change of song inside it. The
 // first interval also brings the heading.
 pub fn Sheet.add(edit self, slot: Slot, music: Music) -> Text {
-  claim @slots == old @slots + [slot]
+  proved require slot.start.time == actual_total(@slots) and slot.start.time < slot.end.time
+
+  claim @slots == old @slots + [slot] and @count_in == old @count_in
 
   // It works out the songs and speeds for this slot and no other.
   claim stretches(slot, music) called and stretches.calls.size == 1
+
+  // There's a row for each song, and one more at the start of any count-in. The next count-in stops
+  // at the last of them.
+  spec passages = music.passages(slot.start.time, slot.end.time)
+  spec counted = (old self).ready_start(slot, music)
+  claim Sheet.start_row.calls.size == passages.size + Int(counted is not none)
+  claim if counted is some(time) { Sheet.start_row(_, time) called }
+  claim @latest_start == passages.last()?.start
 
   // A cue counts as on a phrase exactly when it is.
   spec hit = Int(music.has_beat(Beat { time: slot.start.time, landing: :phrase }))
@@ -110,7 +134,15 @@ pub fn Sheet.add(edit self, slot: Slot, music: Music) -> Text {
   ready = @ready_start(slot, music)
   landing = music.landing_at(slot.start.time)
   @count(slot, landing)
+  spec totaled = self
   for i, stretch in stretches(slot, music) {
+    invariant @slots == totaled.slots and @cues == totaled.cues and @sprints == totaled.sprints
+    invariant @class == totaled.class and @count_in == totaled.count_in
+    invariant @latest_start == if i == 0 { old @latest_start } else { passages[i - 1].start }
+    invariant Sheet.start_row.calls.size == i + Int(i > 0 and ready is not none)
+    invariant if i > 0 and ready is some(time) { Sheet.start_row(_, time) called }
+
+    prove stretch.start == passages[i].start
     if stretch.speed?.is_in_range == false { @has_rpm_out_of_range = true }
     speed = describe_speed(stretch.speed)
     song = "[{stretch.song?.title else "no music"}]"
@@ -136,6 +168,9 @@ pub fn Sheet.add(edit self, slot: Slot, music: Music) -> Text {
 
 // Returns the START column of the next row.
 fn Sheet.start_row(edit self, time: Int) -> Text {
+  // START never goes backward.
+  proved require @latest_start <= time <= @class.actual
+
   @latest_start = time
   clock.format(time)
 }
@@ -158,6 +193,8 @@ fn describe_speed(speed: Cadence?) -> Text {
 }
 
 fn Sheet.count(edit self, slot: Slot, landing: Landing) {
+  proved require slot.start.time < slot.end.time
+
   @slots = proof_only(@slots + [slot])
   @class.add(slot)
   match slot.interval.kind.load {
