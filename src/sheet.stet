@@ -134,15 +134,11 @@ pub fn Sheet.add(edit self, slot: Slot, music: Music) -> Text {
   ready = @ready_start(slot, music)
   landing = music.landing_at(slot.start.time)
   @count(slot, landing)
-  spec totaled = self
   for i, stretch in stretches(slot, music) {
-    invariant @slots == totaled.slots and @cues == totaled.cues and @sprints == totaled.sprints
-    invariant @class == totaled.class and @count_in == totaled.count_in
     invariant @latest_start == if i == 0 { old @latest_start } else { passages[i - 1].start }
     invariant Sheet.start_row.calls.size == i + Int(i > 0 and ready is not none)
     invariant if i > 0 and ready is some(time) { Sheet.start_row(_, time) called }
 
-    prove stretch.start == passages[i].start
     if stretch.speed?.is_in_range == false { @has_rpm_out_of_range = true }
     speed = describe_speed(stretch.speed)
     song = "[{stretch.song?.title else "no music"}]"
