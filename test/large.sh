@@ -48,3 +48,11 @@ paste -d '|' class.txt rows | awk -F '|' '
     check(hits >= 0.95 * sprints, "only " hits " of " sprints " sprints start on a phrase")
   }
 '
+
+# The longest count-in adds a row directly above each sprint, in order of time, and nothing else.
+"$PROGRAM" songs.csv class.txt --count-in 64 > counted
+grep -v ' ready ' counted | diff sheet -
+sprints=$(grep -c '^sprint' class.txt)
+[ "$(grep -c ' ready ' counted)" -eq "$sprints" ]
+[ "$(grep -A 1 ' ready ' counted | grep -c ' sprint ')" -eq "$sprints" ]
+awk '/]$/ { gsub(/[:.]/, "", $1); print $1 }' counted | sort -cn
