@@ -256,6 +256,76 @@ test "a cue in an intro gets that song's !, and a row for each later change" wit
   )
 }
 
+test "a sprint on a song's first beat isn't pulled onto the end of the one before" with scenarios {
+  expect_sheet(
+    "Serra,1:05,150,0,32,0\nSé,3:00,120,0,32,0",
+    "warmup 1:05\nsprint 0:35\ncooldown 1:00\n",
+    "",
+    """
+          START     LENGTH    MOVED   CHANGE  ON      RPM        CUE
+       0:00.000   1:05.000        0        0  phrase   75 half   warmup    [Serra]
+       1:05.000   0:32.000        0   -3.000  phrase  120 beat   sprint    [Sé]
+       1:37.000   1:03.000   -3.000   +3.000  phrase   60 half   cooldown  [Sé]
+
+      Class      2:40.000, as planned
+      Effort     0:32.000, -3.000 s from the plan
+      Recovery   0:00.000, as planned
+      Sprints   1 of 1 start on a phrase
+      All cues  3 of 3 start on a phrase
+
+      """,
+  )
+}
+
+test "a phrase start counts only if its eighth beat comes before the song ends" with scenarios {
+  expect_sheet(
+    "Garoa,1:07.5,120,0,32,0\nLuz,1:07.501,120,0,32,0\nSé,3:00,120,0,32,0",
+    "warmup 1:04\nsprint 0:19.5\nrecovery 0:48\nsprint 0:19.501\ncooldown 1:00\n",
+    "--max-shift 0",
+    """
+          START     LENGTH    MOVED   CHANGE  ON      RPM        CUE
+       0:00.000   1:04.000        0        0  phrase   60 half   warmup    [Garoa]
+       1:04.000   0:19.500        0        0  beat    120 beat   sprint    [Garoa]
+       1:07.500                                       120 beat             [Luz]
+       1:23.500   0:48.000        0        0  phrase   60 half   recovery  [Luz]
+       2:11.500   0:19.501        0        0  phrase  120 beat   sprint    [Luz]
+       2:15.001                                       120 beat             [Sé]
+       2:31.001   1:00.000        0        0  phrase   60 half   cooldown  [Sé]
+
+      Class      3:31.001, as planned
+      Effort     0:39.001, as planned
+      Recovery   0:48.000, as planned
+      Sprints   1 of 2 start on a phrase
+      All cues  4 of 5 start on a phrase
+
+      """,
+  )
+}
+
+test "a phrase needs eight beats in an overlap, in fours and in the last song too" with scenarios {
+  expect_sheet(
+    "Garoa,1:12,120,6,32,0\nSé,0:34,120,0,4,0",
+    "warmup 1:04\nclimb 0:30\nrecovery 0:02\nclimb 0:02\ncooldown 0:02\n",
+    "--max-shift 0",
+    """
+          START     LENGTH    MOVED   CHANGE  ON      RPM        CUE
+       0:00.000   1:04.000        0        0  phrase   60 half   warmup    [Garoa]
+       1:04.000   0:30.000        0        0  beat     60 half   climb     [Garoa]
+       1:06.000                                        60 half             [Sé]
+       1:34.000   0:02.000        0        0  phrase   60 half   recovery  [Sé]
+       1:36.000   0:02.000        0        0  phrase   60 half   climb     [Sé]
+       1:38.000   0:02.000        0        0  beat     60 half   cooldown  [Sé]
+
+      Class      1:40.000, as planned
+      Effort     0:32.000, as planned
+      Recovery   0:02.000, as planned
+      Sprints   0 of 0 start on a phrase
+      All cues  3 of 5 start on a phrase
+
+      """,
+  )
+}
+
 test "a drawn class keeps every rule, and its whole sheet follows from its cues' times" (seed: u64)
     with scenarios {
   set_time_limit(120s)
