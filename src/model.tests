@@ -18,16 +18,24 @@ pub fn play(songs: [Song]) -> List<Played> {
   played
 }
 
-// Plays every song in full, and keeps the beats that come before the next song's first one.
+// Plays every song in full, and keeps the beats that come before the next song's first one. A
+// phrase start needs eight of those, itself included.
 pub fn every_beat(songs: [Song]) -> List<Beat> {
+  played = play(songs)
   var beats = List<Beat>()
-  for Played { song, first_beat, end, .. } in play(songs) {
-    beats.retain(beat => beat.time < first_beat)
+  for i, Played { song, first_beat, end, .. } in played {
+    var times = List<Int>()
     for number in 0..song.length {
       exact = F64(number * 60_000_000) / F64(song.tempo)
       time = first_beat + (exact.round().to_int() else panic("it's small"))
       if time >= end { break }
-      beats.push(Beat { time, landing: if number % song.phrase == 0 { :phrase } else { :beat } })
+      times.push(time)
+    }
+
+    if played.get(i + 1) is some(next) { times.retain(time => time < next.first_beat) }
+    for number, time in times {
+      is_phrase = number % song.phrase == 0 and times[number..].size >= 8
+      beats.push(Beat { time, landing: if is_phrase { :phrase } else { :beat } })
     }
   }
 

@@ -71,13 +71,19 @@ fn Track.length_of(self, beats: Int) -> Int {
 // Each beat is rounded by itself, so that the error doesn't grow through a song.
 fn Track.beat_time(self, number: Int) -> Int { @first_beat + @length_of(number) }
 
+// The song still leads at its beat with that number, once that's rounded to a millisecond.
+spec fn Track.reaches_beat(self, number: Int) -> Bool {
+  2 * number * 60_000_000 < (2 * (@end - @first_beat) - 1) * @song.tempo
+}
+
 // This is the song's beat with that number, to the nearest millisecond, and the song still leads.
 spec fn Track.is_beat(self, number: Int, beat: Beat) -> Bool {
   error = (beat.time - @first_beat) * @song.tempo - number * 60_000_000
+  starts_phrase = number % @song.phrase == 0 and @reaches_beat(number + 7)
   number >= 0
     and -@song.tempo < 2 * error <= @song.tempo
     and beat.time < @end
-    and beat.landing == if number % @song.phrase == 0 { Landing.phrase } else { Landing.beat }
+    and beat.landing == if starts_phrase { Landing.phrase } else { Landing.beat }
 }
 
 spec fn Track.has_beat(self, beat: Beat) -> Bool {
@@ -141,6 +147,13 @@ pub fn Music.landing_at(self, time: Int) -> Landing {
     every landing: Landing { not @has_beat(Beat { time, landing }) }
   } else {
     @has_beat(Beat { time, landing: result })
+  }
+
+  // Riders who start on a phrase keep its song, and hear it, until the eighth beat from there.
+  claim if result == :phrase {
+    @song_at(time) is some(song) and every later in time..=time + 7 * 60_000_000 / song.tempo {
+      @song_at(later) == song and @plays(song, later)
+    }
   }
 
   @beats_between(time, time).first()?.landing else :off_beat

@@ -33,6 +33,29 @@ test "rounding doesn't build up through a long mix" {
   expect phrase_starts(music) == List.filled_by(120, minute => minute * 60_000)
 }
 
+test "a phrase start counts if its eighth beat comes, even by a millisecond" (
+  tempo: playlist.Tempo,
+  extra_beats: u8,
+  earlier_phrases: u8,
+) {
+  phrase = Int(extra_beats) + 1
+  number = phrase * (earlier_phrases % 4)
+  long = Song { title: "a", length: 3_600_000, tempo, phrase, intro: 300 }
+  beats = Music([long]).beats_between(0, 3000 * (number + 8))
+  spare = each(-1, 0, 1)
+  end = beats[number + 7].time + spare
+
+  // The song's beats stop where the playlist ends, where an intro begins, or in an overlap.
+  next = Song { title: "b", length: 60_000, tempo: 120_000, intro: 2000 }
+  songs = each<List<Song>>(
+    [Song { ..long, length: end }],
+    [Song { ..long, length: end }, next],
+    [Song { ..long, length: end + 3000, overlap: 5000 }, next],
+  )
+
+  expect Music(songs).landing_at(beats[number].time) == if spare > 0 { :phrase } else { :beat }
+}
+
 fn titles(music: Music, from: Int, to: Int) -> Text {
   music.passages(from, to)
     .map(passage => "{passage.start} {passage.song?.title else "-"}")
