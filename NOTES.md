@@ -28,6 +28,7 @@
     order and running without `--arrange`.
 13. Taking out the `ready` rows leaves exactly what I'd get without `--count-in`.
 14. START never goes backward as I read down the sheet.
+15. A cue counts as on a phrase only if its song has eight beats from there.
 
 ## Other rules
 - The defaults are 10 seconds of shift, 10 seconds of drift, and a minimum of three quarters of the
@@ -52,6 +53,8 @@
   may be left unpaid at the end of the class, within the allowed drift.
 - A debt that's more than the shift or the flex lets one interval repay may be repaid in parts.
 - The first cue stays at 0:00, even if the first song has an intro.
+- A phrase start's eighth beat is rounded to the millisecond, like any other, before it's compared
+  with the song's end and the next song's first beat.
 - A cue moves only if the intervals in view can get back on plan, since the class may end at any
   line. So with `--max-drift 0`, a long run of efforts and recoveries doesn't move at all.
 - With no beat nearby, a debt that only the last interval could repay may stay, within the drift.

@@ -71,6 +71,13 @@ fn Track.length_of(self, beats: Int) -> Int {
 // Each beat is rounded by itself, so that the error doesn't grow through a song.
 fn Track.beat_time(self, number: Int) -> Int { @first_beat + @length_of(number) }
 
+// A phrase start only counts if its song has this many beats from there, itself included.
+const beats_needed = 8
+
+fn Track.starts_phrase(self, number: Int) -> Bool {
+  number % @song.phrase == 0 and @beat_time(number + beats_needed - 1) < @end
+}
+
 // The song still leads at its beat with that number, once that's rounded to a millisecond.
 spec fn Track.reaches_beat(self, number: Int) -> Bool {
   2 * number * 60_000_000 < (2 * (@end - @first_beat) - 1) * @song.tempo
@@ -79,11 +86,11 @@ spec fn Track.reaches_beat(self, number: Int) -> Bool {
 // This is the song's beat with that number, to the nearest millisecond, and the song still leads.
 spec fn Track.is_beat(self, number: Int, beat: Beat) -> Bool {
   error = (beat.time - @first_beat) * @song.tempo - number * 60_000_000
-  starts_phrase = number % @song.phrase == 0 and @reaches_beat(number + 7)
+  is_phrase = number % @song.phrase == 0 and @reaches_beat(number + 7)
   number >= 0
     and -@song.tempo < 2 * error <= @song.tempo
     and beat.time < @end
-    and beat.landing == if starts_phrase { Landing.phrase } else { Landing.beat }
+    and beat.landing == if is_phrase { Landing.phrase } else { Landing.beat }
 }
 
 spec fn Track.has_beat(self, beat: Beat) -> Bool {
@@ -135,7 +142,7 @@ fn Track.add_beats(self, from: Int, to: Int, edit beats: List<Beat>) {
 
     time = @beat_time(number)
     if time > to or time >= @end { break }
-    landing: Landing = if number % @song.phrase == 0 { :phrase } else { :beat }
+    landing: Landing = if @starts_phrase(number) { :phrase } else { :beat }
     prove @is_beat(number, Beat { time, landing })
     if time >= from { beats.push(Beat { time, landing }) }
     number += 1

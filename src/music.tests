@@ -46,11 +46,11 @@ test "a phrase start counts if its eighth beat comes, even by a millisecond" (
   end = beats[number + 7].time + spare
 
   // The song's beats stop where the playlist ends, where an intro begins, or in an overlap.
-  next = Song { title: "b", length: 60_000, tempo: 120_000, intro: 2000 }
+  next = Song { title: "b", length: 60_000, tempo: 120_000, intro: 1000 }
   songs = each<List<Song>>(
     [Song { ..long, length: end }],
     [Song { ..long, length: end }, next],
-    [Song { ..long, length: end + 3000, overlap: 5000 }, next],
+    [Song { ..long, length: end + 3000, overlap: 4000 }, next],
   )
 
   expect Music(songs).landing_at(beats[number].time) == if spare > 0 { :phrase } else { :beat }

@@ -300,7 +300,7 @@ test "at each cue of a long class, the cues in view repay what's owed as well as
 test "a debt that's too large for one interval is repaid by several" {
   // The climb gains 4 seconds to reach a phrase, and then the music ends. A flat may lose only 2.
   text = "climb 60; cooldown 60;" + "flat 8; cooldown 60;".repeat(3)
-  slots = plan(read(text), steady(length: 65_000), usual)
+  slots = plan(read(text), steady(length: 68_000), usual)
   efforts = slots.filter(slot => model.is_effort(slot.interval.kind))
   expect efforts.map(slot => slot.length()) == [64_000, 6000, 6000, 8000]
 }
