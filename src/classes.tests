@@ -64,15 +64,24 @@ fn draw_interval(edit rng: Rng, position: Int, grain: Int) -> Interval {
   }
 }
 
-// A class whose times are a few grains each, so that a test can try them all. With a grain of a
-// millisecond, each song only lasts for its first beat. With a second, a beat is three grains.
+// A class whose cues can move by a few grains, so that a test can try them all. A beat is three
+// seconds. Songs and intervals last a few grains, but most intervals are seven beats longer, along
+// with one of their songs, which then begins with a phrase.
 pub fn draw_tiny(edit rng: Rng, interval_count: Int, grain: Int) -> Class {
-  songs = List.filled_by(2 * interval_count, _ => {
+  var songs = List.filled_by(2 * interval_count, _ => {
     Song { title: "", length: grain * between(edit rng, 1, 14), tempo: 20_000 }
   })
 
+  var planned = 0
   intervals = List.filled_by(interval_count, _ => {
-    length = grain * between(edit rng, 1, 12)
+    var length = grain * between(edit rng, 1, 12)
+    inside = planned + rng.below(length)
+    if rng.below(3) > 0 and model.play(songs).find_where(heard => inside < heard.end) is some(at) {
+      songs[at].length += 21_000
+      length += 21_000
+    }
+
+    planned += length
     minimum = if rng.below(2) == 0 { max(length - grain * rng.below(4), grain) } else { none }
     Interval { kind: kinds[rng.below(kinds.size)], length, minimum }
   })
