@@ -1069,6 +1069,54 @@ test "a count-in is a whole number from 0 to 64" with scenarios {
   })
 }
 
+test "a sprint that starts with a new song gets its whole count-in" with scenarios {
+  expect_sheet(
+    "Garoa,1:00,120,0,32,0\nSé,3:00,120,0,32,0",
+    "warmup 1:00\nsprint 0:30\ncooldown 1:00\n",
+    "--count-in 8",
+    """
+          START     LENGTH    MOVED   CHANGE  ON      RPM        CUE
+       0:00.000   1:00.000        0        0  phrase   60 half   warmup    [Garoa]
+       0:56.000                                       120 beat   ready     [Sé]
+       1:00.000   0:32.000        0   +2.000  phrase  120 beat   sprint    [Sé]
+       1:32.000   0:58.000   +2.000   -2.000  phrase   60 half   cooldown  [Sé]
+
+      Class      2:30.000, as planned
+      Effort     0:32.000, +2.000 s from the plan
+      Recovery   0:00.000, as planned
+      Sprints   1 of 1 start on a phrase
+      All cues  3 of 3 start on a phrase
+
+      """,
+  )
+}
+
+test "a count-in into a new song is at that song's tempo, and stops at the row above"
+    with scenarios {
+  expect_sheet(
+    "Garoa,1:00,96,0,32,0\nPaulista,1:00.4,128,0,32,0.4\nSé,2:00,120,0,32,0",
+    "warmup 1:00.4\nsprint 0:58.125 Vamos\nrecovery 0:01.875\nsprint 0:32\ncooldown 0:30\n",
+    "--max-shift 0 --count-in 8",
+    """
+          START     LENGTH    MOVED   CHANGE  ON      RPM        CUE
+       0:00.000   1:00.400        0        0  phrase   96 beat   warmup    [Garoa]
+       0:56.650                                       128 beat   ready     Vamos [Paulista]
+       1:00.400   0:58.125        0        0  phrase  128 beat   sprint    Vamos [Paulista]
+       1:58.525   0:01.875        0        0  beat     64 half   recovery  [Paulista]
+       1:58.525                                       120 beat   ready     [Sé]
+       2:00.400   0:32.000        0        0  phrase  120 beat   sprint    [Sé]
+       2:32.400   0:30.000        0        0  phrase   60 half   cooldown  [Sé]
+
+      Class      3:02.400, as planned
+      Effort     1:30.125, as planned
+      Recovery   0:01.875, as planned
+      Sprints   2 of 2 start on a phrase
+      All cues  4 of 5 start on a phrase
+
+      """,
+  )
+}
+
 // The sprint is at 1:00, and its eight beats would start at 0:56.
 test "a ready row waits until the sprint's song is playing, and no longer" with scenarios {
   (garoa, intro, start) = each(
