@@ -1117,26 +1117,26 @@ test "a count-in into a new song is at that song's tempo, and stops at the row a
   )
 }
 
-// The sprint is at 1:00, and its eight beats would start at 0:56.
-test "a ready row waits until the sprint's song is playing, and no longer" with scenarios {
-  (garoa, intro, start) = each(
-    ("1:00,96,0", "0", "1:00.000"),   // The sprint starts with the song.
-    ("1:00,96,3", "3", "0:57.000"),   // The song comes in under the one before it.
-    ("0:58,96,0", "10", "0:58.000"),  // The sprint is in its intro.
-    ("1:00,96,3.999", "3.999", "0:56.001"),
-    ("1:00,96,4", "4", "0:56.000"),
-    ("1:00,96,8", "8", "0:56.000"),
+// The sprint is at 1:00, and its eight beats start at 0:56.
+test "a ready row doesn't wait for the sprint's song to begin" with scenarios {
+  (garoa, intro) = each(
+    ("1:00,96,0", "0"),   // The sprint starts with the song.
+    ("1:00,96,3", "3"),   // The song comes in under the one before it.
+    ("0:58,96,0", "10"),  // The sprint is in its intro.
+    ("1:00,96,3.999", "3.999"),
+    ("1:00,96,4", "4"),
+    ("1:00,96,8", "8"),
   )
 
   with_tool(() => {
     rows = "Garoa,{garoa},32,0\nSé,2:00,120,0,32,{intro}"
     write_file("songs", "title,length,bpm,overlap,phrase,intro\n{rows}")
     outcome = run_command("songs --max-shift 0 --count-in 8", input: "flat 1:00\nsprint 0:16")
-    expect model.unpadded(outcome.stdout)[2] == "{start} 120 beat ready [Sé]"
+    expect model.unpadded(outcome.stdout)[2] == "0:56.000 120 beat ready [Sé]"
   })
 }
 
-test "a count-in only adds ready rows, in order of time and under a song that's playing" (seed: u64)
+test "a count-in only adds ready rows, in order of time and with their sprints' songs" (seed: u64)
     with scenarios {
   set_time_limit(120s)
   var rng = random.new(seed)
@@ -1156,9 +1156,12 @@ test "a count-in only adds ready rows, in order of time and under a song that's 
     lines = model.unpadded(outcome.stdout)
     rows = lines.filter(line => line.ends_with("]"))
     expect rows.map(start_of).is_sorted()
-    for row in rows.filter(line => line.contains(" ready ")) {
+    for i, row in rows {
+      if not row.contains(" ready ") { continue }
+
+      // Its song is playing by the time that the sprint starts.
       expect model.play(drawn.songs).any(heard => {
-        row.ends_with("[{heard.song.title}]") and heard.start <= start_of(row) < heard.end
+        row.ends_with("[{heard.song.title}]") and heard.start <= start_of(rows[i + 1]) < heard.end
       })
     }
 

@@ -203,7 +203,6 @@ fn ready_time(heard: Played, from: Int, above: Int, beats: Int) -> Int {
   exact = F64(beats * 60_000_000) / F64(heard.song.tempo)
   var time = from - (exact.round().to_int() else panic("it's small"))
   if time < above { time = above }
-  if time < heard.start { time = heard.start }
   time
 }
 

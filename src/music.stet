@@ -204,13 +204,12 @@ pub fn Music.lead_at(self, time: Int) -> Lead? {
   Lead { song: track.song, until: track.end }
 }
 
-// The count starts that many beats before the cue, to the nearest millisecond, unless the cue's
-// song begins later than that, or `earliest` is.
+// The count starts that many beats before the cue, to the nearest millisecond, unless `earliest` is
+// later than that.
 pub spec fn Music.is_count(self, start: Int, time: Int, beats: Int, earliest: Int) -> Bool {
-  place = @tracks.find_where(track => time < track.end) else return false
-  track = @tracks[place]
-  length = (2 * beats * 60_000_000 + track.song.tempo) / (2 * track.song.tempo)
-  start == max(max(time - length, track.starts_playing()), earliest)
+  song = @song_at(time) else return false
+  length = (2 * beats * 60_000_000 + song.tempo) / (2 * song.tempo)
+  start == max(time - length, earliest)
 }
 
 // Counts back from a cue at the tempo of its song, but not to before that song begins to play.
@@ -221,11 +220,6 @@ pub fn Music.count_back(self, time: Int, beats: Int) -> Int? {
   claim (result is none) == (@song_at(time) is none)
   claim if result is some(start) {
     every earliest: Int { @is_count(max(start, earliest), time, beats, earliest) }
-  }
-
-  // The cue's song is playing all the way from there to the cue.
-  claim if result is some(start) {
-    start <= time and every later in start..=time { @plays(@song_at(time), later) }
   }
 
   place = @tracks.partition_point(track => track.end <= time)

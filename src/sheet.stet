@@ -95,8 +95,14 @@ fn Sheet.ready_start(self, slot: Slot, music: Music) -> Int? {
     music.is_count(start, slot.start.time, @count_in, @latest_start)
   }
 
-  // The warning never comes after the sprint, or names a song that isn't playing.
-  claim if result is some(start) { start <= slot.start.time and music.plays(song, start) }
+  // The warning never comes after the sprint. Unless it's level with the row above, it leaves time
+  // for every beat of the count, to within half a millisecond.
+  claim if result is some(start) and song is some(sprint_song) {
+    warning = slot.start.time - start
+    warning >= 0
+      and (start == @latest_start
+        or (2 * warning + 1) * sprint_song.tempo > @count_in * 120_000_000)
+  }
 
   if @count_in == 0 or slot.interval.kind != :sprint or @is_empty() { return none }
   max(try music.count_back(slot.start.time, @count_in), @latest_start)

@@ -63,7 +63,7 @@ test "every row names a song that's playing, with its speed, and a ! is explaine
   expect model.unpadded(printed + summary) == model.sheet(songs, intervals, times)
 }
 
-// Any count-in is longer than these songs, so it stops at the row above or where its song begins.
+// Any count-in is longer than these songs, so it stops at the row above.
 test "a ready row stops at the very millisecond that it has to" (
   song_samples: List<SongSample>,
   first: IntervalSample,
