@@ -1,11 +1,7 @@
 # Notes
 
 ## Open questions
-- May a `ready` row name a song that hasn't begun to play? The count-in ticket gives the row the
-  sprint's song, but rule 7 says that a row's song is playing at its time. They clash when a sprint
-  starts with a new song, or early in its intro. Rule 7 is kept, so the row waits until that song
-  begins. With no overlap and no intro, that's the sprint's own START, which gives no warning. For
-  the full count-in there, rule 7 would need an exception for `ready` rows.
+There are none.
 
 ## Rules that must always hold
 1. My cues come in the order that I wrote them, and none is lost.
@@ -16,7 +12,8 @@
    recovery so far are each within the allowed drift of my plan.
 6. A suggested pedaling speed is the song's beat or half of it.
 7. Every row names a song that's playing at that row's time, with that song's beat or half of it, or
-   says that there's no music once the playlist has ended.
+   says that there's no music once the playlist has ended. A `ready` row is the exception: it names
+   its sprint's song, which may not have begun.
 8. A minimum or a range that lacks its `=`, as README.md describes, never passes as a label.
 9. Adding a comment to a workout's line, or swapping one kind of space in it for another, never
    changes the sheet.
@@ -29,6 +26,7 @@
 13. Taking out the `ready` rows leaves exactly what I'd get without `--count-in`.
 14. START never goes backward as I read down the sheet.
 15. A cue counts as on a phrase only if its song has eight beats from there.
+16. A `ready` row gives the whole count-in, unless that would put it before the row above.
 
 ## Other rules
 - The defaults are 10 seconds of shift, 10 seconds of drift, and a minimum of three quarters of the
@@ -43,10 +41,10 @@
 - An interval that began under the old song shows the new one at its first beat, which is when
   riders change speed. If the interval ends by then, it has no such row.
 - An intro has no beats.
-- A `ready` row is never earlier than the row above it, even if that's a change of song, or than the
-  moment that the sprint's song begins to play. A song that's listed twice counts as two songs.
-- A count-in is a length of time at the sprint's tempo, so it may start between beats, or in an intro
-  or an overlap.
+- A `ready` row is never earlier than the row above it, even if that's a change of song. A song that's
+  listed twice counts as two songs.
+- A count-in is a length of time at the sprint's tempo, so it may start between beats, in an intro or
+  an overlap, or under a song with another tempo.
 - The `!`, and the line under the totals that explains it, follow the speeds that are printed.
 - Within the limits, the search wants first the most sprints on phrase starts, then the most cues of
   any kind on them, then the most on beats, and then the smallest debts, changes and moves. So a debt

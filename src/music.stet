@@ -212,7 +212,7 @@ pub spec fn Music.is_count(self, start: Int, time: Int, beats: Int, earliest: In
   start == max(time - length, earliest)
 }
 
-// Counts back from a cue at the tempo of its song, but not to before that song begins to play.
+// Counts back from a cue at the tempo of its song, even to before that song or the class begins.
 // Returns none if the cue has no music.
 pub fn Music.count_back(self, time: Int, beats: Int) -> Int? {
   require time >= 0, beats >= 0
@@ -222,9 +222,8 @@ pub fn Music.count_back(self, time: Int, beats: Int) -> Int? {
     every earliest: Int { @is_count(max(start, earliest), time, beats, earliest) }
   }
 
-  place = @tracks.partition_point(track => track.end <= time)
-  track = try @tracks.get(place)
-  max(time - track.length_of(beats), @start_of(place))
+  track = try @tracks.get(@tracks.partition_point(track => track.end <= time))
+  time - track.length_of(beats)
 }
 
 // From `start` on, riders follow this song, or none once the playlist has ended.
