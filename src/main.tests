@@ -447,6 +447,40 @@ test "a length in minutes isn't taken for seconds" with scenarios {
   })
 }
 
+const minimum_is_seconds = "a plain number is seconds, so write a minimum of a minute as min=1:00, or a short one as min=0:08"
+
+test "a minimum with a point for its colon isn't taken for seconds" with scenarios {
+  with_tool(() => {
+    write_file("songs", "title,length,bpm,overlap,phrase,intro\nSerra,9:00,140,0,32,0\n")
+    for minimum in ["1.00", "0.45", "1,00", "1"] {
+      workout = "recovery 1:00 min={minimum}\nsprint 0:32\ncooldown 1:00\n"
+      expect run_command("songs", input: workout)
+        == refusal(1, "standard input: line 1: {minimum_is_seconds}")
+    }
+  })
+}
+
+test "ten plain seconds are a fair minimum, and fewer are a fair length" with scenarios {
+  expect_sheet(
+    "Sé,9:00,120,0,32,0",
+    "recovery 0:24 min=10\r\n\r\nsprint 7.5 min=0:05 # min=1.00\r\ncooldown 1:00",
+    "--max-shift 0",
+    """
+          START     LENGTH    MOVED   CHANGE  ON      RPM        CUE
+       0:00.000   0:24.000        0        0  phrase   60 half   recovery  [Sé]
+       0:24.000   0:07.500        0        0  beat    120 beat   sprint    [Sé]
+       0:31.500   1:00.000        0        0  beat     60 half   cooldown  [Sé]
+
+      Class      1:31.500, as planned
+      Effort     0:07.500, as planned
+      Recovery   0:24.000, as planned
+      Sprints   0 of 1 start on a phrase
+      All cues  1 of 3 start on a phrase
+
+      """,
+  )
+}
+
 const one_song = "Sé,10:00,120,0,32,0"
 
 test "a label that only looks like a setting or a unit stays" with scenarios {
