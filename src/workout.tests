@@ -132,6 +132,41 @@ test "a setting without its = is named ahead of a word for minutes" {
   expect outcome(each("recovery 32 min 30", "warmup 5 minutos rpm 60-70")) == needs_equals
 }
 
+const minimum_is_seconds = Outcome.refused(
+  "a plain number is seconds, so write a minimum of a minute as min=1:00, or a short one as min=0:08"
+)
+
+test "a minimum is refused just when it has no colon and is under ten seconds" (seed: u64) {
+  var rng = random.new(seed)
+  millis = each(1, 9999, 10_000, 1000 * (1 + rng.below(20)), 1 + rng.below(20_000))
+  mark = pick(edit rng, [".", ","])
+  fraction = "{mark}{(millis % 1000).zero_pad(3)}".trim_end_chars("0").trim_suffix(mark)
+  seconds = millis / 1000
+  plain = seconds.zero_pad(1 + rng.below(3)) + fraction
+  kind = Kind.all[rng.below(Kind.all.size)]
+  start = "{kind.name} 1:00 {in_any_case(edit rng, "min")}="
+  meant = Outcome.read(Interval { kind, length: 60_000, minimum: millis })
+  expect outcome(start + plain) == if millis < 10_000 { minimum_is_seconds } else { meant }
+  expect outcome("{start}0:{seconds.zero_pad(2)}{fraction}") == meant
+  expect outcome("{kind.name} {plain}") == :read(Interval { kind, length: millis })
+}
+
+test "any other mistake is named ahead of a minimum in a few plain seconds" {
+  (line, mistake) = each(
+    ("jog 1:00 min=1", Mistake.bad_kind),
+    ("recovery soon min=1", Mistake.bad_length),
+    ("recovery 5 min min=1", Mistake.minutes_unit),
+    ("recovery 1:00 min=0", Mistake.bad_minimum),
+    ("recovery 5 min=8", Mistake.long_minimum),
+    ("recovery 1:00 min=1 rpm=90", Mistake.bad_rpm),
+    ("recovery 1:00 min=1 rpm 60-70", Mistake.missing_equals),
+    ("recovery 1:00 min=1 x=1", Mistake.bad_setting),
+    ("recovery 1:00 min=1 min=1:00", Mistake.bad_setting),
+  )
+
+  expect outcome(line) == :refused(mistake.message)
+}
+
 const label_words: List<Text> = ["Água", "#2", "min=10", "rpm=60-70", "min", "RPM:", "30", "x=1"]
 
 // The words of a line, which may be good, wrong or cut short.
