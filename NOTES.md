@@ -75,7 +75,8 @@ There are none.
 - Lines end in LF or CR LF. Any other line break inside a workout's line is an error, even in a
   comment. So is a line that isn't UTF-8.
 - A playlist's blank lines, and rows of blank cells, are skipped, even above its heading.
-- An empty workout is an error, and so is a minimum that's longer than its interval.
+- An empty workout is an error, and so is a minimum that's zero or longer than its interval. Those two
+  keep their own messages, even for a plain number under 10.
 - A mistake in the workout stops the run. Rows that were already printed stay, with no totals. With
   `--arrange`, nothing has been printed by then.
 - With `--arrange`, too many free songs are reported after any other mistake in the playlist, and

@@ -132,7 +132,10 @@ pub fn Class.workout_file(self) -> Text {
   var text = ""
   for interval in @intervals {
     text += "{interval.kind.name} {seconds(interval.length)}"
-    if interval.minimum is some(minimum) { text += " min={seconds(minimum)}" }
+    if interval.minimum is some(minimum) {
+      text += " min={if minimum < 10_000 { "0:0" } else { "" }}{seconds(minimum)}"
+    }
+
     if interval.rpm is some(range) { text += " rpm={range.low}-{range.high}" }
     text += " {interval.label}\n"
   }

@@ -261,7 +261,7 @@ test "finds a phrase, a beat or a smaller debt that only a slightly dearer route
     ),
     (
       "a,45,84,2,32,3\nb,69,162,8,40,5",
-      "flat 9 min=8; recovery 53 min=53; recovery 55 min=43; cooldown 23",
+      "flat 9 min=0:08; recovery 53 min=53; recovery 55 min=43; cooldown 23",
       Limits { shift: 6000, drift: 5000, flex: 80 },
     ),
     (
@@ -322,8 +322,8 @@ test "whatever a class has borrowed is repaid once no beat is in the way" (seed:
   // Twenty minutes outlast any drawn playlist. The rounds have one kind of debt to repay, since two
   // may rightly be set against each other, and leave a little that isn't worth another move.
   repaying = each(Kind.flat, Kind.recovery)
-  opening = class.intervals + read("cooldown 20:00 min=1")
-  quiet = read("{repaying.name} 20; cooldown 60 min=1;".repeat(rounds))
+  opening = class.intervals + read("cooldown 20:00 min=0:01")
+  quiet = read("{repaying.name} 20; cooldown 60 min=0:01;".repeat(rounds))
   slots = plan(opening + quiet, Music(class.songs), class.limits, 1 + rng.below(5))
 
   // Each round can repay as much as both the shift and the flex allow. But if the first one starts

@@ -35,10 +35,14 @@ pub table Mistake | message: Str {
   minutes_unit    | "a plain number is seconds, so write five minutes as 5:00"
   bad_minimum     | "expected a minimum such as min=0:45, above zero"
   long_minimum    | "the minimum is longer than the interval"
+  plain_minimum   | "a plain number is seconds, so write a minimum of a minute as min=1:00, or a short one as min=0:08"
   bad_rpm         | "expected a range such as rpm=80-100, from 1 to 999"
   missing_equals  | "a setting needs its =, as in min=0:45 or rpm=80-100"
   bad_setting     | "a word with = has to be min=TIME or rpm=LOW-HIGH, each at most once"
 }
+
+// A shorter minimum needs a colon, since `min=1.00` or `min=1` is likely to be meant as a minute.
+const shortest_plain_minimum = 10_000
 
 // Returns none for a blank line or a comment.
 pub fn parse_line(line: [u8]) -> Interval? {
@@ -60,18 +64,25 @@ pub fn parse_line(line: [u8]) -> Interval? {
 
   // A mistyped setting is refused, since as part of the label it would silently do nothing.
   var minimum: Length? = none, rpm: RpmRange? = none, label = List<Str>()
+  var is_minimum_plain = false
   for word in words[2..] {
     (name, value) = word.cut('=')
     match (name.lower_ascii(), value) {
       (_, none) => label.push(word)
-      ("min", some(time)) if minimum is none =>
+      ("min", some(time)) if minimum is none => {
         minimum = parse_length(time) else fail Mistake.bad_minimum
+        is_minimum_plain = not time.has(':')
+      }
       ("rpm", some(range)) if rpm is none => rpm = parse_rpm(range) else fail Mistake.bad_rpm
       else => fail Mistake.bad_setting
     }
   }
 
-  if minimum is some(shortest) and shortest > length { fail Mistake.long_minimum }
+  if minimum is some(shortest) {
+    if shortest > length { fail Mistake.long_minimum }
+    if is_minimum_plain and shortest < shortest_plain_minimum { fail Mistake.plain_minimum }
+  }
+
   Interval { kind, length, minimum, rpm, label: label.join(" ") }
 }
 

@@ -52,6 +52,10 @@ fn outcome(line: Str) -> Outcome {
 
 const needs_equals = Outcome.refused("a setting needs its =, as in min=0:45 or rpm=80-100")
 
+const minimum_is_seconds = Outcome.refused(
+  "a plain number is seconds, so write a minimum of a minute as min=1:00, or a short one as min=0:08"
+)
+
 fn pick(edit rng: Rng, choices: [Str]) -> Text { choices[rng.below(choices.size)] }
 
 fn in_any_case(edit rng: Rng, word: Str) -> Text {
@@ -69,7 +73,13 @@ test "a minimum or a range either takes effect or is refused" (seed: u64, second
   )
 
   gap = List.filled_by(rng.below(5), _ => pick(edit rng, [" ", "\t", ":"])).join("")
-  (mark, expected) = each(("=", Outcome.read(meant)), (gap, needs_equals))
+  with_equals = if name == "min" and seconds < 10 {
+    minimum_is_seconds
+  } else {
+    Outcome.read(meant)
+  }
+
+  (mark, expected) = each(("=", with_equals), (gap, needs_equals))
   var words: List<Text> = ["recovery", "16:40", "Last", "min", "Água"]
   words.insert(2 + rng.below(4), in_any_case(edit rng, name) + mark + value)
   expect outcome(words.join(" ")) == expected
@@ -131,10 +141,6 @@ test "a word for minutes is refused just when it follows a plain number" (seed: 
 test "a setting without its = is named ahead of a word for minutes" {
   expect outcome(each("recovery 32 min 30", "warmup 5 minutos rpm 60-70")) == needs_equals
 }
-
-const minimum_is_seconds = Outcome.refused(
-  "a plain number is seconds, so write a minimum of a minute as min=1:00, or a short one as min=0:08"
-)
 
 test "a minimum is refused just when it has no colon and is under ten seconds" (seed: u64) {
   var rng = random.new(seed)
