@@ -69,6 +69,14 @@ test "a workout whose lines end in a lone CR isn't taken for one interval" with 
   })
 }
 
+test "a line that ends in a form feed is refused, with or without a comment" with scenarios {
+  with_tool(() => {
+    write_file("songs", "title,length,bpm,overlap,phrase,intro\nSé,9:00,120,0,32,0\n")
+    expect run_command("songs", input: "# Monday\nsprint 0:30\u{c}{each(" # note", "")}\n")
+      == refusal(1, "standard input: line 2: expected lines that end in LF or CR LF")
+  })
+}
+
 // These are all the ways that Unicode has to end a line.
 test "however a line ends, the next one is read or the workout is refused" (seed: u64)
     with scenarios {
