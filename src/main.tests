@@ -77,6 +77,19 @@ test "a line that ends in a form feed is refused, with or without a comment" wit
   })
 }
 
+test "an odd line break is refused at either end of any line, even one with no ending"
+    with scenarios {
+  odd = each("\r", "\u{b}", "\u{c}", "\u{85}", "\u{2028}", "\u{2029}")
+  with_tool(() => {
+    for line in ["sprint 0:30", "sprint 0:30 # note", "# note", " ", ""] {
+      for written in ["{odd}{line} \n", "{line}{odd}\r\n", "{line}{odd}"] {
+        expect run_command("songs", input: "warmup 1:00\n{written}")
+          == refusal(1, "standard input: line 2: expected lines that end in LF or CR LF")
+      }
+    }
+  })
+}
+
 // These are all the ways that Unicode has to end a line.
 test "however a line ends, the next one is read or the workout is refused" (seed: u64)
     with scenarios {

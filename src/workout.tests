@@ -188,9 +188,33 @@ fn draw_words(edit rng: Rng) -> List<Text> {
 
 const line_breaks: List<Text> = ["\n", "\r", "\u{b}", "\u{c}", "\u{85}", "\u{2028}", "\u{2029}"]
 
+// Any line at all: words that may hold a comment, with any spaces or line breaks, or none, around
+// and between them.
+fn draw_line(edit rng: Rng) -> Text {
+  var words = draw_words(edit rng)
+  if rng.chance(0.3) { words.insert(rng.below(words.size + 1), "#") }
+
+  var line = draw_gap(edit rng)
+  for word in words { line += word + draw_gap(edit rng) }
+  line
+}
+
+fn draw_gap(edit rng: Rng) -> Text {
+  marks = spaces.char_list().map(char => "{char}") + line_breaks
+  if rng.chance(0.7) { return " " }
+  List.filled_by(rng.below(3), _ => marks[rng.below(marks.size)]).join("")
+}
+
+test "a line is refused for a line break just when it has one, wherever that is" (seed: u64) {
+  var rng = random.new(seed)
+  line = draw_line(edit rng)
+  expect (outcome(line) == :refused(Mistake.bad_line_ending.message))
+    == line_breaks.any(ending => line.contains(ending))
+}
+
 test "a comment never changes how its line is read" (seed: u64, note: Text) {
   var rng = random.new(seed)
-  line = draw_words(edit rng).join(" ")
+  line = each(draw_words(edit rng).join(" "), draw_line(edit rng))
   for comment in ["#", "# " + draw_words(edit rng).join(" "), "#\t{note} # end"] {
     is_broken = line_breaks.any(ending => comment.contains(ending))
     expect outcome("{line} {comment}")
