@@ -1,7 +1,9 @@
 # Notes
 
 ## Open questions
-There are none.
+- Should a comment that isn't UTF-8, such as `# água` saved as Latin-1, get its line refused? It does,
+  as it did before. Rule 9 is taken to be about comments that are UTF-8 and have no line break, since
+  the ticket behind it has an odd line break refused in a comment too.
 
 ## Rules that must always hold
 1. My cues come in the order that I wrote them, and none is lost.
@@ -16,7 +18,7 @@ There are none.
    its sprint's song, which may not have begun.
 8. A minimum or a range that lacks its `=`, as README.md describes, never passes as a label.
 9. Adding a comment to a workout's line, or swapping one kind of space in it for another, never
-   changes the sheet.
+   changes the sheet, or whether the line is refused.
 10. With `--arrange`, the new order has each of my songs exactly once, with every kept song in its
     place, and no song that's shorter than the overlap before it.
 11. The new order is never worse than my own: by sprint time in range, then by the other time in
@@ -72,8 +74,8 @@ There are none.
 - An unknown column is an error.
 - A setting that lacks its `=` is reported ahead of any other wrong word in its line. A word for
   minutes is reported after a wrong kind or length, and ahead of a wrong setting.
-- Lines end in LF or CR LF. Any other line break inside a workout's line is an error, even in a
-  comment. So is a line that isn't UTF-8.
+- A workout's line that isn't UTF-8 is an error, even in a comment. That's reported ahead of an odd
+  line break, and an odd line break ahead of any other mistake in the line.
 - A playlist's blank lines, and rows of blank cells, are skipped, even above its heading.
 - An empty workout is an error, and so is a minimum that's zero or longer than its interval. Those two
   keep their own messages, even for a plain number under 10.

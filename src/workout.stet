@@ -46,7 +46,7 @@ const shortest_plain_minimum = 10_000
 
 // Returns none for a blank line or a comment.
 pub fn parse_line(line: [u8]) -> Interval? {
-  text = unicode.trim(line.utf8() else fail Mistake.not_utf8)
+  text = line.utf8() else fail Mistake.not_utf8
 
   // The intervals after any other line break would be lost in this line's label or comment.
   if text.chars.any(is_line_break) { fail Mistake.bad_line_ending }
