@@ -62,7 +62,7 @@
   such times are tried for the sake of a debt, so one that could be repaid is sometimes left.
 - The search tries a cue's 16 nearest phrase starts and 64 nearest other beats, so a very large shift
   doesn't reach further than those. It keeps 10,000 partial plans, or 200 when it looks between beats.
-- A recovery, a warm-up or a cool-down may grow by more than the flex.
+- A warm-up or a cool-down may grow by more than the flex.
 - The last song's overlap doesn't shorten it. A song can't be shorter than the overlap before it,
   and its own intro and overlap have to leave some of it.
 - A song's length of `1:02:00.000` has zero seconds, and is refused. `1:02:00.5` hasn't, and is read.
