@@ -156,6 +156,9 @@ pub fn Music.landing_at(self, time: Int) -> Landing {
     @has_beat(Beat { time, landing: result })
   }
 
+  // A time is never both a phrase start and a plain beat.
+  claim (result == :phrase) == @has_beat(Beat { time, landing: :phrase })
+
   // Riders who start on a phrase keep its song, and hear it, until the eighth beat from there.
   claim if result == :phrase {
     @song_at(time) is some(song) and every later in time..=time + 7 * 60_000_000 / song.tempo {
