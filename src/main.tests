@@ -4,12 +4,11 @@ import server/scenarios { CommandResult, becomes_true, run_command, start_comman
 import ./classes
 import ./model
 
+const required_columns = "title,length,bpm,overlap,phrase"
+const columns_with_intro = required_columns + ",intro"
+
 // Phrases start every 16 seconds until 1:20, and every 10 seconds from then until 2:20.
-const songs = """
-  title,length,bpm,overlap,phrase
-  Garoa,1:24,120,4,32
-  Sé,1:00,96,,16
-  """
+const songs = required_columns + "\nGaroa,1:24,120,4,32\nSé,1:00,96,,16"
 
 const class = """
   # A comment
@@ -42,6 +41,28 @@ fn with_tool(scene: fn()) {
   scenarios.run(main, autostart: false, files: [("songs", songs), ("class", class)], scene)
 }
 
+// Replaces the playlist with one that has these rows.
+fn write_songs(rows: Str, columns: Str = columns_with_intro) {
+  write_file("songs", "{columns}\n{rows}")
+}
+
+// Expects all that's printed for these rows of a playlist and a workout, and that the playlist is
+// unchanged.
+fn expect_sheet(
+  rows: Str,
+  workout: Str,
+  options: Str,
+  printed: Str,
+  columns: Str = columns_with_intro,
+) {
+  with_tool(() => {
+    write_songs(rows, columns)
+    written = scenarios.read_file("songs")
+    expect run_command("songs {options}", input: workout) == CommandResult { stdout: printed }
+    expect scenarios.read_file("songs") == written
+  })
+}
+
 fn refusal(exit_code: Int, message: Str) -> CommandResult {
   CommandResult { exit_code, stderr: "cuesnap: {message}\n" }
 }
@@ -71,7 +92,7 @@ test "a workout whose lines end in a lone CR isn't taken for one interval" with 
 
 test "a line that ends in a form feed is refused, with or without a comment" with scenarios {
   with_tool(() => {
-    write_file("songs", "title,length,bpm,overlap,phrase,intro\nSé,9:00,120,0,32,0\n")
+    write_songs("Sé,9:00,120,0,32,0\n")
     expect run_command("songs", input: "# Monday\nsprint 0:30\u{c}{each(" # note", "")}\n")
       == refusal(1, "standard input: line 2: expected lines that end in LF or CR LF")
   })
@@ -107,14 +128,6 @@ test "however a line ends, the next one is read or the workout is refused" (seed
       } else {
         refusal(1, "standard input: line {cut}: expected lines that end in LF or CR LF")
       }
-  })
-}
-
-// Expects the whole sheet for these rows of a playlist, and a workout.
-fn expect_sheet(rows: Str, workout: Str, options: Str, sheet: Str) {
-  with_tool(() => {
-    write_file("songs", "title,length,bpm,overlap,phrase,intro\n{rows}")
-    expect run_command("songs {options}", input: workout) == CommandResult { stdout: sheet }
   })
 }
 
@@ -397,7 +410,7 @@ test "each default limit lets a cue just reach a phrase, and go no further" with
   )
 
   with_tool(() => {
-    write_file("songs", "title,length,bpm,overlap,phrase\nGaroa,5:00,60,0,100")
+    write_songs("Garoa,5:00,60,0,100", required_columns)
     for (first, hits) in [(reaching, 2), (falling_short, 1)] {
       outcome = run_command("songs {options}", input: "{first}\ncooldown 200")
       expect outcome.stdout.contains("All cues  {hits} of 2")
@@ -443,7 +456,7 @@ const needs_equals = "a setting needs its =, as in min=0:45 or rpm=80-100"
 
 test "a setting without its = is refused" with scenarios {
   with_tool(() => {
-    write_file("songs", "title,length,bpm,overlap,phrase,intro\nGaroa,3:00,100,0,32,0\n")
+    write_songs("Garoa,3:00,100,0,32,0\n")
     for setting in ["min 0:30", "min:30", "rpm 60-70"] {
       workout = "sprint 0:32\nrecovery 0:32 {setting}\nsprint 0:30\ncooldown 1:00\n"
       expect run_command("songs", input: workout)
@@ -472,7 +485,7 @@ const minimum_is_seconds = "a plain number is seconds, so write a minimum of a m
 
 test "a minimum with a point for its colon isn't taken for seconds" with scenarios {
   with_tool(() => {
-    write_file("songs", "title,length,bpm,overlap,phrase,intro\nSerra,9:00,140,0,32,0\n")
+    write_songs("Serra,9:00,140,0,32,0\n")
     for minimum in ["1.00", "0.45", "1,00", "1"] {
       workout = "recovery 1:00 min={minimum}\nsprint 0:32\ncooldown 1:00\n"
       expect run_command("songs", input: workout)
@@ -557,8 +570,7 @@ test "a note at the end of a line doesn't change its interval" with scenarios {
 test "a song that a spreadsheet turned into hours is refused" with scenarios {
   advice = "write minutes and seconds, as in 3:52, or 62:00 for a long mix"
   with_tool(() => {
-    rows = "Garoa,03:52:00,100,0,32,0\nSé,03:10:00,120,0,32,0\n"
-    write_file("songs", "title,length,bpm,overlap,phrase,intro\n{rows}")
+    write_songs("Garoa,03:52:00,100,0,32,0\nSé,03:10:00,120,0,32,0\n")
     expect run_command("songs", input: "warmup 5:00\nsprint 0:30\n")
       == refusal(1, "songs: line 2: the length reads as hours, so {advice}")
   })
@@ -655,40 +667,25 @@ test "a damaged file gives a sheet or a message" (damages_songs: Bool, position:
 
 test "without --arrange, the keep column is checked and has no effect" with scenarios {
   with_tool(() => {
-    write_file(
-      "songs",
-      "title,length,bpm,overlap,phrase,keep\nGaroa,1:24,120,4,32,no\nSé,1:00,96,,16,yes",
-    )
+    write_songs("Garoa,1:24,120,4,32,no\nSé,1:00,96,,16,yes", "{required_columns},keep")
     expect run_command("songs class") == CommandResult { stdout: expected_sheet }
 
     rows = "Sé,3:00,120,0,32,yes\nGaroa,3:00,96,0,32,first\n"
-    write_file("songs", "title,length,bpm,overlap,phrase,keep\n{rows}")
+    write_songs(rows, "{required_columns},keep")
     expect run_command("songs", input: "sprint 0:30\n")
       == refusal(1, "songs: line 3: expected yes, no or a blank for keep")
   })
 }
 
-// Expects all that --arrange prints for a playlist and a workout, and that the playlist is
-// unchanged.
-fn expect_arranged(playlist: Str, workout: Str, options: Str, printed: Str) {
-  with_tool(() => {
-    write_file("songs", playlist)
-    expect run_command("songs --arrange {options}", input: workout)
-      == CommandResult { stdout: printed }
-    expect scenarios.read_file("songs") == playlist
-  })
-}
-
 test "--arrange prints the best order, and then its sheet" with scenarios {
-  expect_arranged(
+  expect_sheet(
     """
-      title,length,bpm,overlap,phrase,intro
       Sé,1:04,120,0,32,0
       Serra,1:36,140,0,32,0
       Garoa,1:00,96,0,32,0
       """,
     "warmup 1:00\nsprint 0:32\nrecovery 0:32\nclimb 1:36\n",
-    "",
+    "--arrange",
     """
       PLAY      START  WAS  SONG
          1   0:00.000    3  [Garoa]
@@ -714,16 +711,15 @@ test "--arrange prints the best order, and then its sheet" with scenarios {
 }
 
 test "a kept song stays at its place in the list" with scenarios {
-  expect_arranged(
+  expect_sheet(
     """
-      title;keep;length;bpm;overlap;phrase
       Abertura;YES;1:00;120;0;32
       Garoa;no;1:00;96;0;32
       Serra;yes;1:00;140;0;32
       Paulista;;1:00;128;0;32
       """,
     "flat 1:00\nsprint 1:00\nsprint 1:00\nflat 1:00\n",
-    "--max-shift 0",
+    "--arrange --max-shift 0",
     """
       PLAY      START  WAS  SONG
          1   0:00.000    1  [Abertura]
@@ -747,19 +743,19 @@ test "a kept song stays at its place in the list" with scenarios {
       A ! means that neither the beat nor half of it is in the interval's rpm range.
 
       """,
+    columns: "title;keep;length;bpm;overlap;phrase",
   )
 }
 
 test "sprint time comes first, and songs after the class are spare" with scenarios {
-  expect_arranged(
+  expect_sheet(
     """
-      title,length,bpm,overlap,phrase,intro
       Garoa,2:00,96,0,32,0
       Sé,2:00,120,0,32,0
       Serra,2:00,140,0,32,0
       """,
     "flat 1:50\nsprint 0:10 rpm=135-145\n",
-    "--max-shift 0",
+    "--arrange --max-shift 0",
     """
       PLAY      START  WAS  SONG
          1   0:00.000    3  [Serra]
@@ -784,14 +780,13 @@ test "sprint time comes first, and songs after the class are spare" with scenari
 }
 
 test "my order stays if none is better, and no music isn't in range" with scenarios {
-  expect_arranged(
+  expect_sheet(
     """
-      title,length,bpm,overlap,phrase,intro
       Sé,1:00,120,0,32,0
       Paulista,1:00,128,0,32,0
       """,
     "recovery 1:00\nsprint 1:30\n",
-    "--max-shift 0",
+    "--arrange --max-shift 0",
     """
       PLAY      START  WAS  SONG
          1   0:00.000    1  [Sé]
@@ -816,16 +811,15 @@ test "my order stays if none is better, and no music isn't in range" with scenar
 }
 
 test "a song never follows an overlap that's longer than it is" with scenarios {
-  expect_arranged(
+  expect_sheet(
     """
-      title,length,bpm,overlap,phrase,intro
       Vinheta,0:06,120,0,32,0
       Serra,1:00,140,0,32,0
       Garoa,1:08,96,8,32,0
       Sé,1:00,120,0,32,3
       """,
     "flat 1:00\nsprint 1:06\nclimb 1:00\n",
-    "--max-shift 0",
+    "--arrange --max-shift 0",
     """
       PLAY      START  WAS  SONG
          1   0:00.000    2  [Serra]
@@ -854,10 +848,7 @@ test "a song never follows an overlap that's longer than it is" with scenarios {
 
 test "with --arrange, a wrong or empty workout prints nothing but its message" with scenarios {
   with_tool(() => {
-    write_file(
-      "songs",
-      "title,length,bpm,overlap,phrase,intro\nSé,3:00,120,0,32,0\nGaroa,3:00,96,0,32,0\n",
-    )
+    write_songs("Sé,3:00,120,0,32,0\nGaroa,3:00,96,0,32,0\n")
     workout = "warmup 1:00\nsprint 0:30\nrecovery 0:30\nsprint 0:30\njog 0:30\n"
     kinds = "warmup, flat, climb, sprint, recovery or cooldown"
     expect run_command("songs --arrange --lookahead 1", input: workout)
@@ -870,10 +861,7 @@ test "with --arrange, a wrong or empty workout prints nothing but its message" w
 
 test "a playlist is refused as it's written, even if another order would do" with scenarios {
   with_tool(() => {
-    write_file(
-      "songs",
-      "title,length,bpm,overlap,phrase\nGaroa,1:08,96,8,32\nVinheta,0:06,120,0,32",
-    )
+    write_songs("Garoa,1:08,96,8,32\nVinheta,0:06,120,0,32", required_columns)
     expect run_command("songs class --arrange")
       == refusal(1, "songs: line 3: the song is shorter than the overlap of the one before it")
   })
@@ -884,13 +872,13 @@ test "nineteen free songs are too many to arrange, and kept ones don't count" wi
   rows = List.filled_by(19, i => "Faixa {i + 1},3:00,{102 + 2 * i},0,32,0")
   workout = "warmup 5:00\nsprint 0:30\n"
   with_tool(() => {
-    write_file("songs", "title,length,bpm,overlap,phrase,intro\n{rows.join("\n")}\n")
+    write_songs(rows.join("\n") + "\n")
     advice = "so mark some with yes in a keep column"
     expect run_command("songs --arrange", input: workout)
       == refusal(1, "songs: at most 18 songs may be free to move, {advice}")
     expect run_command("songs", input: workout).exit_code == 0
 
-    write_file("songs", "title,length,bpm,overlap,phrase,intro,keep\n{rows.join(",yes\n")},no")
+    write_songs("{rows.join(",yes\n")},no", "{columns_with_intro},keep")
     expect run_command("songs --arrange", input: workout).exit_code == 0
   })
 }
@@ -1064,10 +1052,10 @@ test "only a sprint gets a ready row, and not one that opens the class or has no
 }
 
 test "with --arrange, the new order's sheet gets the ready rows" with scenarios {
-  expect_arranged(
-    "title,length,bpm,overlap,phrase\nPaulista,2:00,128,0,32\nGaroa,1:00,96,0,32\n",
+  expect_sheet(
+    "Paulista,2:00,128,0,32\nGaroa,1:00,96,0,32\n",
     "warmup 1:00\nrecovery 0:30\nsprint 0:30\ncooldown 1:00\n",
-    "--max-shift 0 --count-in 8",
+    "--arrange --max-shift 0 --count-in 8",
     """
       PLAY      START  WAS  SONG
          1   0:00.000    2  [Garoa]
@@ -1089,6 +1077,7 @@ test "with --arrange, the new order's sheet gets the ready rows" with scenarios 
       All cues  4 of 4 start on a phrase
 
       """,
+    columns: required_columns,
   )
 }
 
@@ -1184,8 +1173,7 @@ test "a ready row doesn't wait for the sprint's song to begin" with scenarios {
   )
 
   with_tool(() => {
-    rows = "Garoa,{garoa},32,0\nSé,2:00,120,0,32,{intro}"
-    write_file("songs", "title,length,bpm,overlap,phrase,intro\n{rows}")
+    write_songs("Garoa,{garoa},32,0\nSé,2:00,120,0,32,{intro}")
     outcome = run_command("songs --max-shift 0 --count-in 8", input: "flat 1:00\nsprint 0:16")
     expect model.unpadded(outcome.stdout)[2] == "0:56.000 120 beat ready [Sé]"
   })
