@@ -2,6 +2,7 @@
 import random
 import server/scenarios { CommandResult, becomes_true, run_command, start_command, write_file }
 import ./classes
+import ./messages { length_is_seconds, minimum_is_seconds, needs_equals, odd_line_break }
 import ./model
 
 const required_columns = "title,length,bpm,overlap,phrase"
@@ -86,7 +87,7 @@ test "a workout whose lines end in a lone CR isn't taken for one interval" with 
   with_tool(() => {
     outcome = run_command("songs", input: "warmup 1:00\rsprint 0:30\rcooldown 0:30\r")
     expect outcome.stdout == "" and outcome.exit_code == 1
-    expect outcome.stderr.contains("line 1: expected lines that end in LF or CR LF")
+    expect outcome.stderr.contains("line 1: {odd_line_break}")
   })
 }
 
@@ -94,7 +95,7 @@ test "a line that ends in a form feed is refused, with or without a comment" wit
   with_tool(() => {
     write_songs("Sé,9:00,120,0,32,0\n")
     expect run_command("songs", input: "# Monday\nsprint 0:30\u{c}{each(" # note", "")}\n")
-      == refusal(1, "standard input: line 2: expected lines that end in LF or CR LF")
+      == refusal(1, "standard input: line 2: {odd_line_break}")
   })
 }
 
@@ -105,7 +106,7 @@ test "an odd line break is refused at either end of any line, even one with no e
     for line in ["sprint 0:30", "sprint 0:30 # note", "# note", " ", ""] {
       for written in ["{odd}{line} \n", "{line}{odd}\r\n", "{line}{odd}"] {
         expect run_command("songs", input: "warmup 1:00\n{written}")
-          == refusal(1, "standard input: line 2: expected lines that end in LF or CR LF")
+          == refusal(1, "standard input: line 2: {odd_line_break}")
       }
     }
   })
@@ -126,7 +127,7 @@ test "however a line ends, the next one is read or the workout is refused" (seed
       == if ending.ends_with("\n") {
         CommandResult { stdout: run_command("songs", input: lines.join("\n")).stdout }
       } else {
-        refusal(1, "standard input: line {cut}: expected lines that end in LF or CR LF")
+        refusal(1, "standard input: line {cut}: {odd_line_break}")
       }
   })
 }
@@ -452,8 +453,6 @@ test "a mistake in either file gives its line, and exits with 1" with scenarios 
   })
 }
 
-const needs_equals = "a setting needs its =, as in min=0:45 or rpm=80-100"
-
 test "a setting without its = is refused" with scenarios {
   with_tool(() => {
     write_songs("Garoa,3:00,100,0,32,0\n")
@@ -470,18 +469,14 @@ test "a setting without its = is refused" with scenarios {
   })
 }
 
-const is_seconds = "a plain number is seconds, so write five minutes as 5:00"
-
 test "a length in minutes isn't taken for seconds" with scenarios {
   with_tool(() => {
     for line in ["warmup 5 min", "warmup 5 Minutos, leve"] {
       expect run_command("songs", input: "{line}\nsprint 0:30\n")
-        == refusal(1, "standard input: line 1: {is_seconds}")
+        == refusal(1, "standard input: line 1: {length_is_seconds}")
     }
   })
 }
-
-const minimum_is_seconds = "a plain number is seconds, so write a minimum of a minute as min=1:00, or a short one as min=0:08"
 
 test "a minimum with a point for its colon isn't taken for seconds" with scenarios {
   with_tool(() => {

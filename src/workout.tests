@@ -1,4 +1,5 @@
 import random { Rng }
+import ./messages { length_is_seconds, minimum_is_seconds, needs_equals, odd_line_break }
 
 test "reads an interval, with or without settings and a label" {
   expect parse_line("sprint 0:30") == Interval { kind: :sprint, length: 30_000 }
@@ -50,12 +51,6 @@ fn outcome(line: Str) -> Outcome {
   :read(parse_line(line) catch mistake { return :refused(mistake.message) })
 }
 
-const needs_equals = Outcome.refused("a setting needs its =, as in min=0:45 or rpm=80-100")
-
-const minimum_is_seconds = Outcome.refused(
-  "a plain number is seconds, so write a minimum of a minute as min=1:00, or a short one as min=0:08"
-)
-
 fn pick(edit rng: Rng, choices: [Str]) -> Text { choices[rng.below(choices.size)] }
 
 fn in_any_case(edit rng: Rng, word: Str) -> Text {
@@ -74,19 +69,20 @@ test "a minimum or a range either takes effect or is refused" (seed: u64, second
 
   gap = List.filled_by(rng.below(5), _ => pick(edit rng, [" ", "\t", ":"])).join("")
   with_equals = if name == "min" and seconds < 10 {
-    minimum_is_seconds
+    Outcome.refused(minimum_is_seconds)
   } else {
     Outcome.read(meant)
   }
 
-  (mark, expected) = each(("=", with_equals), (gap, needs_equals))
+  (mark, expected) = each(("=", with_equals), (gap, Outcome.refused(needs_equals)))
   var words: List<Text> = ["recovery", "16:40", "Last", "min", "Água"]
   words.insert(2 + rng.below(4), in_any_case(edit rng, name) + mark + value)
   expect outcome(words.join(" ")) == expected
 }
 
 test "a setting without its = is named even where the kind or the length should be" {
-  expect outcome(each("min 0:30", "recovery min 0:30", "flat rpm:90 1:00")) == needs_equals
+  expect outcome(each("min 0:30", "recovery min 0:30", "flat rpm:90 1:00"))
+    == :refused(needs_equals)
 }
 
 // The README's rule, a character at a time.
@@ -110,12 +106,11 @@ test "every short label is kept, unless it has a setting without its =" {
     for label in labels {
       line = "flat 1:00 {label}"
       kept = Interval { kind: :flat, length: 60_000, label: label.words().list().join(" ") }
-      expect outcome(line) == if model_lacks_equals(line) { needs_equals } else { :read(kept) }
+      expect outcome(line)
+        == if model_lacks_equals(line) { :refused(needs_equals) } else { :read(kept) }
     }
   }
 }
-
-const is_seconds = Outcome.refused("a plain number is seconds, so write five minutes as 5:00")
 
 test "a word for minutes is refused just when it follows a plain number" (seed: u64, count: Rpm) {
   var rng = random.new(seed)
@@ -124,7 +119,7 @@ test "a word for minutes is refused just when it follows a plain number" (seed: 
   kind = Kind.all[rng.below(Kind.all.size)]
   number = "{count}" + pick(edit rng, ["", ".0", ",000"])
   expect outcome("{kind.name} {number} {unit}" + pick(edit rng, ["", " leve", " min=1"]))
-    == is_seconds
+    == :refused(length_is_seconds)
 
   // It's only a label after a colon, after another word, or as part of a longer word.
   longer = unit + pick(edit rng, ["..", ",.", "!", "ha"])
@@ -139,7 +134,7 @@ test "a word for minutes is refused just when it follows a plain number" (seed: 
 }
 
 test "a setting without its = is named ahead of a word for minutes" {
-  expect outcome(each("recovery 32 min 30", "warmup 5 minutos rpm 60-70")) == needs_equals
+  expect outcome(each("recovery 32 min 30", "warmup 5 minutos rpm 60-70")) == :refused(needs_equals)
 }
 
 test "a minimum is refused just when it has no colon and is under ten seconds" (seed: u64) {
@@ -152,7 +147,8 @@ test "a minimum is refused just when it has no colon and is under ten seconds" (
   kind = Kind.all[rng.below(Kind.all.size)]
   start = "{kind.name} 1:00 {in_any_case(edit rng, "min")}="
   meant = Outcome.read(Interval { kind, length: 60_000, minimum: millis })
-  expect outcome(start + plain) == if millis < 10_000 { minimum_is_seconds } else { meant }
+  expect outcome(start + plain)
+    == if millis < 10_000 { :refused(minimum_is_seconds) } else { meant }
   expect outcome("{start}0:{seconds.zero_pad(2)}{fraction}") == meant
   expect outcome("{kind.name} {plain}") == :read(Interval { kind, length: millis })
 }
@@ -208,7 +204,7 @@ fn draw_gap(edit rng: Rng) -> Text {
 test "a line is refused for a line break just when it has one, wherever that is" (seed: u64) {
   var rng = random.new(seed)
   line = draw_line(edit rng)
-  expect (outcome(line) == :refused(Mistake.bad_line_ending.message))
+  expect (outcome(line) == :refused(odd_line_break))
     == line_breaks.any(ending => line.contains(ending))
 }
 
@@ -218,7 +214,7 @@ test "a comment never changes how its line is read" (seed: u64, note: Text) {
   for comment in ["#", "# " + draw_words(edit rng).join(" "), "#\t{note} # end"] {
     is_broken = line_breaks.any(ending => comment.contains(ending))
     expect outcome("{line} {comment}")
-      == if is_broken { :refused(Mistake.bad_line_ending.message) } else { outcome(line) }
+      == if is_broken { :refused(odd_line_break) } else { outcome(line) }
   }
 }
 
