@@ -1,6 +1,6 @@
 // These tests run the real main on a simulated machine. This file has the helpers, and tests the
 // command's streams and exit codes. The files in command/ each test one of its jobs.
-import server/scenarios { CommandResult, becomes_true, run_command, start_command, write_file }
+import server/scenarios { CommandResult, run_command, start_command, write_file }
 
 pub const required_columns = "title,length,bpm,overlap,phrase"
 pub const columns_with_intro = required_columns + ",intro"
@@ -74,57 +74,6 @@ test "prints the sheet for a workout in a file or on standard input" with scenar
     expect run_command("songs class") == CommandResult { stdout: expected_sheet }
     expect run_command("songs", input: class) == CommandResult { stdout: expected_sheet }
     expect run_command("songs -", input: class) == CommandResult { stdout: expected_sheet }
-  })
-}
-
-// Returns when the sprint starts and how long it lasts.
-fn sprint(options: Str) -> Text {
-  sheet = run_command("songs class {options}").stdout
-  row = sheet.lines().first_where(line => line.contains(" sprint ")) else panic("it has a sprint")
-  row.words().list()[..2].join(" ")
-}
-
-test "each limit has its option" with scenarios {
-  with_tool(() => {
-    expect sprint("--max-shift 4") == "1:04.000 0:26.000"
-    expect sprint("--max-shift 3,9") == "1:00.000 0:30.000"
-    expect sprint("--max-drift 0") == "1:04.000 0:30.000"
-    expect sprint("--flex 0") == "1:04.000 0:30.000"
-  })
-}
-
-test "each default limit lets a cue just reach a phrase, and go no further" with scenarios {
-  (options, reaching, falling_short) = each(
-    ("", "warmup 90", "warmup 89.999"),
-    ("--max-shift 30", "flat 90", "flat 89.999"),
-    ("--max-shift 30 --max-drift 30", "flat 80", "flat 79.999"),
-  )
-
-  with_tool(() => {
-    write_songs("Garoa,5:00,60,0,100", required_columns)
-    for (first, hits) in [(reaching, 2), (falling_short, 1)] {
-      outcome = run_command("songs {options}", input: "{first}\ncooldown 200")
-      expect outcome.stdout.contains("All cues  {hits} of 2")
-    }
-  })
-}
-
-test "the default lookahead is four cues" with scenarios {
-  with_tool(() => {
-    expect run_command("songs", input: "flat 16\n".repeat(5) + "jog").stdout.count("flat") == 1
-  })
-}
-
-test "an interval is printed once the lookahead has been read, and not before" with scenarios {
-  with_tool(() => {
-    process = start_command("songs --lookahead 2")
-    process.type_text("warmup 60\nsprint 30\n")
-    expect not becomes_true(1s, () => not process.stdout().is_empty())
-    process.type_text("recovery 30\n")
-    expect becomes_true(1s, () => process.stdout().contains("warmup"))
-    expect not process.stdout().contains("sprint")
-    process.close_input()
-    expect process.wait_for_exit(1s) == 0
   })
 }
 
