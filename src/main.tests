@@ -85,6 +85,30 @@ test "a sheet that's cut short by a mistake has no totals" with scenarios {
   })
 }
 
+test "the rows that were printed before a mistake stay" with scenarios {
+  workout = "warmup 1:04\nsprint 0:32\nrecovery 0:32\nrecovery 0:20 min=0:30\n"
+  rows = """
+        START     LENGTH    MOVED   CHANGE  ON      RPM        CUE
+     0:00.000   1:04.000        0        0  phrase   60 half   warmup    [Sé]
+     1:04.000   0:32.000        0        0  phrase  120 beat   sprint    [Sé]
+
+    """
+
+  with_tool(() => {
+    write_songs("Sé,10:00,120,0,32\n", required_columns)
+    stopped = refusal(1, "standard input: line 4: the minimum is longer than the interval")
+    expect run_command("songs --lookahead 1", input: workout)
+      == CommandResult { ..stopped, stdout: rows }
+  })
+}
+
+test "a workout that's missing is named, and nothing is printed" with scenarios {
+  with_tool(() => {
+    write_songs("Sé,10:00,120,0,32\n", required_columns)
+    expect run_command("songs aula.txt") == refusal(2, "\"aula.txt\": no such file or folder")
+  })
+}
+
 test "a missing file or a wrong option exits with 2" with scenarios {
   with_tool(() => {
     expect run_command("x class") == refusal(2, "\"x\": no such file or folder")

@@ -2,8 +2,35 @@
 import random
 import server/scenarios { CommandResult, run_command, write_file }
 import ../classes
-import ../main { class, expect_sheet, expected_sheet, refusal, songs, with_tool, write_songs }
+import ../main {
+  class, expect_sheet, expected_sheet, refusal, required_columns, songs, with_tool, write_songs,
+}
 import ../messages { length_is_seconds, minimum_is_seconds, needs_equals, odd_line_break }
+
+test "reads a spreadsheet's export, with a workout in a file" with scenarios {
+  sheet = """
+        START     LENGTH    MOVED   CHANGE  ON      RPM        CUE
+     0:00.000   1:00.000        0        0  phrase   96 beat   warmup    Leve [Samba; já]
+     1:00.000   0:30.598        0        0  phrase  126 beat   sprint    [Marginal]
+     1:30.598   0:30.000        0        0  phrase   63 half   cooldown  [Marginal]
+
+    Class      2:00.598, as planned
+    Effort     0:30.598, as planned
+    Recovery   0:00.000, as planned
+    Sprints   1 of 1 start on a phrase
+    All cues  3 of 3 start on a phrase
+
+    """
+
+  with_tool(() => {
+    write_file(
+      "songs.csv",
+      "BPM;Title;Length;Phrase;Overlap\r\n96;\"Samba; já\";1:02,5;;2,5\r\n;;;;\r\n125,5;Marginal;2:00;16;\r\n",
+    )
+    write_file("aula.txt", "WARMUP 60 Leve\r\nsprint 30,598\r\ncooldown 0:30\r\n")
+    expect run_command("songs.csv aula.txt --max-shift 0") == CommandResult { stdout: sheet }
+  })
+}
 
 test "a mistake in either file gives its line, and exits with 1" with scenarios {
   with_tool(() => {
@@ -17,6 +44,15 @@ test "a mistake in either file gives its line, and exits with 1" with scenarios 
     expect run_command("bad class").stderr.starts_with("cuesnap: bad: line 4: ")
     write_file("bad", [0xe3])
     expect run_command("bad class") == refusal(1, "bad: it isn't UTF-8, so save it as CSV UTF-8")
+  })
+}
+
+test "an unknown column is refused, at the heading's line" with scenarios {
+  columns = "title, length, bpm, overlap, phrase and optionally intro and keep"
+  with_tool(() => {
+    write_file("songs", "\n{required_columns},into\nSé,10:00,120,0,32,2\n")
+    expect run_command("songs", input: "sprint 0:30\n")
+      == refusal(1, "songs: line 2: expected the columns {columns}")
   })
 }
 

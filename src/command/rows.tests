@@ -2,8 +2,55 @@
 import random
 import server/scenarios { run_command, write_file }
 import ../classes
-import ../main { expect_sheet, start_of, with_tool }
+import ../main { expect_sheet, required_columns, start_of, with_tool }
 import ../model
+
+test "a sprint that ran long is repaid by a later one" with scenarios {
+  expect_sheet(
+    "Sé,10:00,120,0,16\n",
+    "warmup 1:04\nsprint 0:29\nrecovery 0:35\nsprint 0:28\ncooldown 1:00\n",
+    "",
+    """
+          START     LENGTH    MOVED   CHANGE  ON      RPM        CUE
+       0:00.000   1:04.000        0        0  phrase   60 half   warmup    [Sé]
+       1:04.000   0:32.000        0   +3.000  phrase  120 beat   sprint    [Sé]
+       1:36.000   0:32.000   +3.000   -3.000  phrase   60 half   recovery  [Sé]
+       2:08.000   0:24.000        0   -4.000  phrase  120 beat   sprint    [Sé]
+       2:32.000   1:04.000   -4.000   +4.000  phrase   60 half   cooldown  [Sé]
+
+      Class      3:36.000, as planned
+      Effort     0:56.000, -1.000 s from the plan
+      Recovery   0:32.000, -3.000 s from the plan
+      Sprints   2 of 2 start on a phrase
+      All cues  5 of 5 start on a phrase
+
+      """,
+    columns: required_columns,
+  )
+}
+
+test "a recovery starts early, so that it's whole and the sprint is on a phrase" with scenarios {
+  expect_sheet(
+    "Sé,10:00,120,0,32\n",
+    "warmup 0:48\nrecovery 0:19 min=0:19\nsprint 0:32\ncooldown 1:00\n",
+    "",
+    """
+          START     LENGTH    MOVED   CHANGE  ON      RPM        CUE
+       0:00.000   0:45.000        0   -3.000  phrase   60 half   warmup    [Sé]
+       0:45.000   0:19.000   -3.000        0  beat     60 half   recovery  [Sé]
+       1:04.000   0:32.000   -3.000        0  phrase  120 beat   sprint    [Sé]
+       1:36.000   1:03.000   -3.000   +3.000  phrase   60 half   cooldown  [Sé]
+
+      Class      2:39.000, as planned
+      Effort     0:32.000, as planned
+      Recovery   0:19.000, as planned
+      Sprints   1 of 1 start on a phrase
+      All cues  3 of 4 start on a phrase
+
+      """,
+    columns: required_columns,
+  )
+}
 
 test "a cue in a long intro takes the next song and its speed, with no second row" with scenarios {
   rows = "Garoa,3:00,100,0,32,0\nSé,3:00,120,0,32,26"
