@@ -28,6 +28,9 @@ fn ends(text: Str, music: Music, limits: Limits = usual, lookahead: Int = 4) -> 
   plan(read(text), music, limits, lookahead).map(slot => slot.end.time)
 }
 
+// The class's start, and then each interval's end.
+fn times_of(slots: [Slot]) -> List<Int> { [0] + slots.map(slot => slot.end.time) }
+
 test "cues move to phrase starts, and the class ends on time" {
   expect ends("warmup 60; sprint 30; cooldown 60", steady()) == [64_000, 96_000, 150_000]
 }
@@ -119,53 +122,30 @@ test "any class keeps every rule" (
   set_time_limit(120s)
   song = Song { title: "", length: 90_000, tempo, phrase: Int(phrase) + 1, overlap: 3000 }
   intervals = steps.map(step => step.interval())
-  slots = plan(intervals, Music([song, song]), Limits { shift, drift, flex }, lookahead)
+  limits = Limits { shift, drift, flex }
+  slots = plan(intervals, Music([song, song]), limits, lookahead)
   expect slots.map(slot => slot.interval) == intervals
 
-  var planned = 0, time = 0, effort = 0, recovery = 0
-  for slot in slots {
-    expect slot.start.time == time and (time - planned).abs() <= shift
-    length = slot.end.time - time
-    usual_minimum = ((100 - flex) * slot.interval.length).ceil_div(100)
-    expect length > 0 and length >= (slot.interval.minimum else usual_minimum)
-    if slot.interval.kind is :flat | :climb | :sprint {
-      expect 100 * length <= (100 + flex) * slot.interval.length
-      effort += length - slot.interval.length
-    }
-
-    if slot.interval.kind is :recovery { recovery += length - slot.interval.length }
-    expect effort.abs() <= drift and recovery.abs() <= drift
-    planned += slot.interval.length
-    time += length
-  }
-
-  expect time == planned
+  // Each starts where the one before it ends, and the last ends on plan.
+  times = times_of(slots)
+  class_end = intervals.sum(interval => Int(interval.length))
+  expect times == slots.map(slot => slot.start.time) + [class_end]
+  expect model.is_legal(intervals, times, limits)
 }
 
-// The cues of a class: how many sprints start on a phrase, and how many cues of any kind do.
-fn score(intervals: [Interval], starts: [Int], phrase_length: Int) -> (Int, Int) {
-  var hits = List<Kind>()
-  for i, interval in intervals {
-    if starts[i] % phrase_length == 0 { hits.push(interval.kind) }
-  }
-
-  (hits.count(kind => kind == :sprint), hits.size)
+// Plans the class with all of it in view, and scores the result by the model's beats.
+fn planned_score(class: Class) -> Score {
+  slots = plan(class.intervals, Music(class.songs), class.limits, class.intervals.size - 1)
+  expect model.is_legal(class.intervals, times_of(slots), class.limits)
+  exhaustive.score(class.intervals, cues_of(slots, class.songs))
 }
 
-// Tries every way to put the remaining cues on whole seconds, which are the beats at 60 bpm.
-fn best_score(intervals: [Interval], times: [Int], phrase_length: Int) -> (Int, Int)? {
-  if not model.is_legal(intervals, times, usual) { return none }
-  if times.size > intervals.size { return score(intervals, times, phrase_length) }
-  planned = intervals[..times.size].sum(interval => interval.length)
-  reach = if times.size == intervals.size { 0 } else { 10 }
-  var best: (Int, Int)? = none
-  for seconds in -reach..=reach {
-    found = best_score(intervals, times + [planned + 1000 * seconds], phrase_length) else continue
-    best = max(best else found, found)
-  }
-
-  best
+fn cues_of(slots: [Slot], songs: [Song]) -> List<Beat> {
+  beats = model.every_beat(songs)
+  slots.map(slot => Beat { time: slot.start.time, landing: model.landing(beats, slot.start.time) })
 }
+
+fn phrases_missed(score: Score) -> (Int, Int) { (score.sprints_off_phrase, score.cues_off_phrase) }
 
 test "lands as many sprints and cues on phrases as trying every beat does" {
   set_time_limit(120s)
@@ -178,26 +158,16 @@ test "lands as many sprints and cues on phrases as trying every beat does" {
   })
 
   phrase = 8 + rng.below(20)
-  music = Music([Song { title: "", length: 600_000, tempo: 60_000, phrase }])
-  times = [0] + plan(intervals, music, usual).map(slot => slot.end.time)
+  songs: List<Song> = [Song { title: "", length: 600_000, tempo: 60_000, phrase }]
+  slots = plan(intervals, Music(songs), usual)
+  times = times_of(slots)
   expect model.is_legal(intervals, times, usual)
 
-  // It can only do better by putting a cue between two beats.
-  best = best_score(intervals, [0], 1000 * phrase) else panic("the plan itself is legal")
-  found = score(intervals, times, 1000 * phrase)
-  expect found == best or (found > best and times.any(time => time % 1000 != 0))
-}
-
-// Plans the class with all of it in view, and scores the result by the model's beats.
-fn planned_score(class: Class) -> Score {
-  slots = plan(class.intervals, Music(class.songs), class.limits, class.intervals.size - 1)
-  expect model.is_legal(class.intervals, [0] + slots.map(slot => slot.end.time), class.limits)
-  exhaustive.score(class.intervals, cues_of(slots, class.songs))
-}
-
-fn cues_of(slots: [Slot], songs: [Song]) -> List<Beat> {
-  beats = model.every_beat(songs)
-  slots.map(slot => Beat { time: slot.start.time, landing: model.landing(beats, slot.start.time) })
+  // It can only do better by putting a cue between two beats, which are the whole seconds.
+  class = Class { songs, intervals, limits: usual }
+  best = phrases_missed(exhaustive.best_score(class) else panic("the plan itself is legal"))
+  found = phrases_missed(exhaustive.score(intervals, cues_of(slots, songs)))
+  expect found == best or (found < best and times.any(time => time % 1000 != 0))
 }
 
 // The search may do better, since it also tries a few times between the beats.
