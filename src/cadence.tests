@@ -1,17 +1,17 @@
 import ./workout { Kind }
 
-fn usual(kind: Kind, tempo: Tempo) -> Cadence {
+fn speed_for(kind: Kind, tempo: Tempo) -> Cadence {
   suggest(tempo, range_for(Interval { kind, length: 1 }))
 }
 
 test "one song suits a sprint on the beat and a climb at half of it" {
-  expect usual(:sprint, 127_500) == Cadence { rpm: 128, pace: :beat, is_in_range: true }
-  expect usual(:climb, 127_500) == Cadence { rpm: 64, pace: :half_beat, is_in_range: true }
+  expect speed_for(:sprint, 127_500) == Cadence { rpm: 128, pace: :beat, is_in_range: true }
+  expect speed_for(:climb, 127_500) == Cadence { rpm: 64, pace: :half_beat, is_in_range: true }
 }
 
 test "if neither pace fits, the nearer one is marked as out of range" {
-  expect usual(:sprint, 140_000) == Cadence { rpm: 140, pace: :beat, is_in_range: false }
-  expect usual(:sprint, 180_000) == Cadence { rpm: 90, pace: :half_beat, is_in_range: false }
+  expect speed_for(:sprint, 140_000) == Cadence { rpm: 140, pace: :beat, is_in_range: false }
+  expect speed_for(:sprint, 180_000) == Cadence { rpm: 90, pace: :half_beat, is_in_range: false }
 }
 
 test "a tie goes to the slower pace" {

@@ -5,7 +5,7 @@ import ./playlist { Song }
 import ./schedule { Limits }
 import ./workout { Interval, Kind, RpmRange }
 
-pub const usual = Limits { shift: 10_000, drift: 10_000, flex: 25 }
+pub const default_limits = Limits { shift: 10_000, drift: 10_000, flex: 25 }
 
 const kinds: List<Kind> = [
   :warmup,
@@ -32,7 +32,7 @@ pub fn draw(edit rng: Rng, interval_count: Int) -> Class {
     flex: between(edit rng, 0, 100, if grain == 1 { 1 } else { 10 }),
   }
 
-  Class { songs, intervals, limits: if rng.below(4) == 0 { usual } else { limits } }
+  Class { songs, intervals, limits: if rng.below(4) == 0 { default_limits } else { limits } }
 }
 
 fn between(edit rng: Rng, low: Int, high: Int, grain: Int = 1) -> Int {
@@ -114,7 +114,7 @@ pub fn draw_medley(edit rng: Rng, song_count: Int, grain: Int) -> Class {
     minimum: none,
   })
 
-  Class { songs, intervals, limits: usual }
+  Class { songs, intervals, limits: default_limits }
 }
 
 pub fn Class.playlist_file(self) -> Text {
@@ -133,7 +133,9 @@ pub fn Class.workout_file(self) -> Text {
   for interval in @intervals {
     text += "{interval.kind.name} {seconds(interval.length)}"
     if interval.minimum is some(minimum) {
-      text += " min={if minimum < 10_000 { "0:0" } else { "" }}{seconds(minimum)}"
+      // A minimum under ten seconds is refused unless it has a colon, so 8.5 is written 0:08.500.
+      minutes = if minimum < 10_000 { "0:0" } else { "" }
+      text += " min={minutes}{seconds(minimum)}"
     }
 
     if interval.rpm is some(range) { text += " rpm={range.low}-{range.high}" }
@@ -143,8 +145,8 @@ pub fn Class.workout_file(self) -> Text {
   text
 }
 
-// The usual limits are left to the program's defaults.
+// The default limits get no options, so that the program's own defaults are tested.
 pub fn Class.options(self) -> Text {
-  if @limits == usual { return "" }
+  if @limits == default_limits { return "" }
   "--max-shift {seconds(@limits.shift)} --max-drift {seconds(@limits.drift)} --flex {@limits.flex}"
 }

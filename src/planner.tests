@@ -1,5 +1,5 @@
 import random
-import ./classes { Class, usual }
+import ./classes { Class, default_limits }
 import ./exhaustive { Score }
 import ./model
 import ./music { Beat }
@@ -24,7 +24,7 @@ fn read(text: Str) -> List<Interval> {
   text.split(';').filter_map(line => workout.parse_line(line) catch _ { panic("it's valid") })
 }
 
-fn ends(text: Str, music: Music, limits: Limits = usual, lookahead: Int = 4) -> List<Int> {
+fn ends(text: Str, music: Music, limits: Limits = default_limits, lookahead: Int = 4) -> List<Int> {
   plan(read(text), music, limits, lookahead).map(slot => slot.end.time)
 }
 
@@ -49,7 +49,7 @@ test "a recovery starts early, off the phrase, so that it's whole and the sprint
 }
 
 test "a sprint misses its phrase if that would take a recovery below its minimum" {
-  limits = Limits { ..usual, shift: 5000 }
+  limits = Limits { ..default_limits, shift: 5000 }
   expect ends("recovery 20 min=16; sprint 20", steady(), limits) == [16_000, 40_000]
   expect ends("recovery 20 min=16.001; sprint 20", steady(), limits) == [20_000, 40_000]
 }
@@ -63,14 +63,14 @@ test "a cue isn't moved late unless the intervals in view can give the time back
 
 test "with no flex, a sprint moves whole" {
   text = "warmup 60 min=30; sprint 20.123; cooldown 60 min=30"
-  expect ends(text, steady(), Limits { ..usual, flex: 0 }) == [64_000, 84_123, 140_123]
+  expect ends(text, steady(), Limits { ..default_limits, flex: 0 }) == [64_000, 84_123, 140_123]
 }
 
 test "a cue goes between two beats if that's the only way to start a sprint on a phrase" {
   // Phrases start every 15 seconds. The flat can't change its length, and no beat is 40 seconds
   // before a phrase.
   music = Music([Song { title: "", length: 600_000, tempo: 128_000 }])
-  limits = each(Limits { ..usual, drift: 0 }, Limits { ..usual, flex: 0 })
+  limits = each(Limits { ..default_limits, drift: 0 }, Limits { ..default_limits, flex: 0 })
   expect ends("warmup 62; flat 40; sprint 30; cooldown 60 min=30", music, limits)
     == [65_000, 105_000, 135_000, 192_000]
 }
@@ -85,18 +85,18 @@ test "with the usual limits too, a sprint gets a phrase that no beat leads to" {
 test "a cue goes between two beats if that's the only way to put a later one on a beat" {
   // A beat is a second, and the only one in reach of a cue is at 1:01.
   music = Music([Song { title: "", length: 600_000, tempo: 60_000 }])
-  limits = Limits { ..usual, shift: 300, drift: 0 }
+  limits = Limits { ..default_limits, shift: 300, drift: 0 }
   expect ends("warmup 20.4; flat 40.4; cooldown 60", music, limits) == [20_600, 61_000, 120_800]
 }
 
 test "after the music has ended, debts are still repaid" {
   text = "warmup 32; sprint 30; recovery 60; sprint 30; cooldown 60"
-  expect plan(read(text), steady(length: 70_000), usual).last()?.end.effort_gain == 0
+  expect plan(read(text), steady(length: 70_000), default_limits).last()?.end.effort_gain == 0
 }
 
 test "forty rounds that don't fit the phrases keep to the plan" {
   text = "warmup 64;" + "sprint 28; recovery 36;".repeat(40) + "cooldown 60"
-  slots = plan(read(text), steady(), usual)
+  slots = plan(read(text), steady(), default_limits)
   sprints = slots.filter(slot => slot.interval.kind == :sprint)
   expect sprints.all(slot => slot.start.time % 16_000 == 0)
   expect (sprints.sum(slot => slot.length()) - 40 * 28_000).abs() <= 10_000
@@ -159,12 +159,12 @@ test "lands as many sprints and cues on phrases as trying every beat does" {
 
   phrase = 8 + rng.below(20)
   songs: List<Song> = [Song { title: "", length: 600_000, tempo: 60_000, phrase }]
-  slots = plan(intervals, Music(songs), usual)
+  slots = plan(intervals, Music(songs), default_limits)
   times = times_of(slots)
-  expect model.is_legal(intervals, times, usual)
+  expect model.is_legal(intervals, times, default_limits)
 
   // It can only do better by putting a cue between two beats, which are the whole seconds.
-  class = Class { songs, intervals, limits: usual }
+  class = Class { songs, intervals, limits: default_limits }
   best = phrases_missed(exhaustive.best_score(class) else panic("the plan itself is legal"))
   found = phrases_missed(exhaustive.score(intervals, cues_of(slots, songs)))
   expect found == best or (found < best and times.any(time => time % 1000 != 0))
@@ -270,7 +270,7 @@ test "at each cue of a long class, the cues in view repay what's owed as well as
 test "a debt that's too large for one interval is repaid by several" {
   // The climb gains 4 seconds to reach a phrase, and then the music ends. A flat may lose only 2.
   text = "climb 60; cooldown 60;" + "flat 8; cooldown 60;".repeat(3)
-  slots = plan(read(text), steady(length: 68_000), usual)
+  slots = plan(read(text), steady(length: 68_000), default_limits)
   efforts = slots.filter(slot => model.is_effort(slot.interval.kind))
   expect efforts.map(slot => slot.length()) == [64_000, 6000, 6000, 8000]
 }

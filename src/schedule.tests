@@ -1,10 +1,11 @@
 import ./workout { Kind }
 
-const usual = Limits { shift: 10_000, drift: 6000, flex: 25 }
+// The drift is less than the shift, so that a test can reach one limit without the other.
+const tight_drift = Limits { shift: 10_000, drift: 6000, flex: 25 }
 
 // Its cues are planned for 0:00, 1:00, 1:20 and 1:40, and it ends at 2:40.
 fn short_class() -> Schedule {
-  var schedule = Schedule(usual)
+  var schedule = Schedule(tight_drift)
   schedule.add(Interval { kind: :warmup, length: 60_000 })
   schedule.add(Interval { kind: :sprint, length: 20_000 })
   schedule.add(Interval { kind: :recovery, length: 20_000, minimum: 18_000 })
@@ -60,9 +61,9 @@ test "two cues can't share a moment, even with no other limit" {
   expect Position {}.after(Interval { kind: :sprint, length: 5000 }, 0, loose) is none
 }
 
-// Says whether an interval may start the class and last this long, with the usual flex.
+// Says whether an interval may start the class and last this long, with a flex of a quarter.
 fn may_last(interval: Interval, length: Int) -> Bool {
-  Position {}.after(interval, length, usual) is not none
+  Position {}.after(interval, length, tight_drift) is not none
 }
 
 // A quarter of 20.003 seconds isn't a whole number of milliseconds.
