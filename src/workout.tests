@@ -169,6 +169,20 @@ test "any other mistake is named ahead of a minimum in a few plain seconds" {
   expect outcome(line) == :refused(mistake.message)
 }
 
+test "a line with several mistakes is refused for the first in NOTES.md's list" {
+  expect parse_line(concat(["flat 30\u{c}", [0xe9]])) fails :not_utf8
+  expect parse_line("flat 30 rpm 60\u{c}") fails :bad_line_ending
+  expect parse_line("jog 30 rpm 60") fails :missing_equals
+  expect parse_line("jog soon") fails :bad_kind
+  expect parse_line("flat soon min") fails :bad_length
+  expect parse_line("flat 5 min x=1") fails :minutes_unit
+  expect parse_line("flat 30 x=1 rpm=90") fails :bad_setting
+  expect parse_line("flat 30 rpm=90 min=0") fails :bad_rpm
+  expect parse_line("flat 30 min=0 x=1") fails :bad_minimum
+  expect parse_line("flat 30 min=40 x=1") fails :bad_setting
+  expect parse_line("flat 5 min=8") fails :long_minimum
+}
+
 const label_words: List<Text> = ["Água", "#2", "min=10", "rpm=60-70", "min", "RPM:", "30", "x=1"]
 
 // The words of a line, which may be good, wrong or cut short.
