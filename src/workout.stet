@@ -41,53 +41,42 @@ pub table Mistake | message: Str {
   bad_setting     | "a word with = has to be min=TIME or rpm=LOW-HIGH, each at most once"
 }
 
-// A shorter minimum needs a colon, since `min=1.00` or `min=1` is likely to be meant as a minute.
-const shortest_plain_minimum = 10_000
-
 // Returns none for a blank line or a comment.
+//
+// A line with several mistakes is refused for the first one that's found. So the order of the
+// checks, here and in the functions that this calls, is a rule, which NOTES.md lists.
 pub fn parse_line(line: [u8]) -> Interval? {
-  text = line.utf8() else fail Mistake.not_utf8
-
-  // The intervals after any other line break would be lost in this line's label or comment.
-  if text.chars.any(is_line_break) { fail Mistake.bad_line_ending }
-
-  var words = unicode.words(text)
-  if words.find("#") is some(comment_start) { words.truncate(comment_start) }
-  if words.is_empty() or words[0].starts_with("#") { return none }
+  words = words_before_comment(decode(line))
+  if words.is_empty() { return none }
   if has_setting_without_equals(words) { fail Mistake.missing_equals }
 
   kind = Kind.from_name(words[0].lower_ascii()) else fail Mistake.bad_kind
   length = parse_length(words.get(1) else "") else fail Mistake.bad_length
-  if not words[1].has(':') and words.get(2) is some(unit) and means_minutes(unit) {
-    fail Mistake.minutes_unit
-  }
+  if is_length_in_minutes(words[1], words.get(2)) { fail Mistake.minutes_unit }
 
-  // A mistyped setting is refused, since as part of the label it would silently do nothing.
-  var minimum: Length? = none, rpm: RpmRange? = none, label = List<Str>()
-  var is_minimum_plain = false
-  for word in words[2..] {
-    (name, value) = word.cut('=')
-    match (name.lower_ascii(), value) {
-      (_, none) => label.push(word)
-      ("min", some(time)) if minimum is none => {
-        minimum = parse_length(time) else fail Mistake.bad_minimum
-        is_minimum_plain = not time.has(':')
-      }
-      ("rpm", some(range)) if rpm is none => rpm = parse_rpm(range) else fail Mistake.bad_rpm
-      else => fail Mistake.bad_setting
-    }
-  }
+  Details { minimum, rpm, label } = parse_details(words[2..])
+  if minimum is some(written) { written.check(length) }
+  Interval { kind, length, minimum: minimum?.length, rpm, label: label.join(" ") }
+}
 
-  if minimum is some(shortest) {
-    if shortest > length { fail Mistake.long_minimum }
-    if is_minimum_plain and shortest < shortest_plain_minimum { fail Mistake.plain_minimum }
-  }
+fn decode(line: [u8]) -> Str {
+  text = line.utf8() else fail Mistake.not_utf8
 
-  Interval { kind, length, minimum, rpm, label: label.join(" ") }
+  // The intervals after any other line break would be lost in this line's label or comment.
+  if text.chars.any(is_line_break) { fail Mistake.bad_line_ending }
+  text
 }
 
 fn is_line_break(char: Char) -> Bool {
   char is '\n' | '\r' | '\u{b}' | '\u{c}' | '\u{85}' | '\u{2028}' | '\u{2029}'
+}
+
+// Any # that opens the line begins a comment. Later on, only one that's a word by itself does.
+fn words_before_comment(text: Str) -> List<Str> {
+  var words = unicode.words(text)
+  if words.first() is some(first) and first.starts_with("#") { return [] }
+  if words.find("#") is some(comment_start) { words.truncate(comment_start) }
+  words
 }
 
 // True for `min 0:30`, `min30` or `RPM: 60-70`, but not for `Last min` or `Minha vez`.
@@ -102,9 +91,48 @@ fn leads_to_digit(text: Str) -> Bool {
   text.trim_start_chars(spaces_and_colons).get(0) is some(byte) and byte.is_digit()
 }
 
+// True for `5 min`, but not for `5:00 min`.
+fn is_length_in_minutes(length: Str, next_word: Str?) -> Bool {
+  not length.has(':') and next_word is some(unit) and means_minutes(unit)
+}
+
 fn means_minutes(word: Str) -> Bool {
   bare = word.strip_suffix(".") else word.trim_suffix(",")
   bare.lower_ascii() is "min" | "mins" | "minute" | "minutes" | "minuto" | "minutos"
+}
+
+// What follows an interval's length: its settings, and the words of its label.
+data Details { minimum: Minimum? = none, rpm: RpmRange? = none, label: List<Str> = [] }
+
+// A mistyped setting is refused, since as part of the label it would silently do nothing.
+fn parse_details(words: [Str]) -> Details {
+  var details = Details {}
+  for word in words {
+    (name, value) = word.cut('=')
+    match (name.lower_ascii(), value) {
+      (_, none) => details.label.push(word)
+      ("min", some(text)) if details.minimum is none => details.minimum = Minimum {
+        text,
+        length: parse_length(text) else fail Mistake.bad_minimum,
+      }
+      ("rpm", some(range)) if details.rpm is none =>
+        details.rpm = parse_rpm(range) else fail Mistake.bad_rpm
+      else => fail Mistake.bad_setting
+    }
+  }
+
+  details
+}
+
+// The value of a min=, as it was written and as it was read.
+data Minimum { text: Str, length: Length }
+
+// A shorter minimum needs a colon, since `min=1.00` or `min=1` is likely to be meant as a minute.
+const shortest_plain_minimum = 10_000
+
+fn Minimum.check(self, interval_length: Length) {
+  if @length > interval_length { fail Mistake.long_minimum }
+  if @length < shortest_plain_minimum and not @text.has(':') { fail Mistake.plain_minimum }
 }
 
 fn parse_length(text: Str) -> Length? { Length.of(try clock.parse(text)) }
