@@ -14,7 +14,7 @@ pub fn range_for(interval: Interval) -> RpmRange {
 
 // Picks the pace that's nearer to the range, and the slower one in a tie.
 pub fn suggest(tempo: Tempo, range: RpmRange) -> Cadence {
-  claim result.suits(tempo, range)
+  claim result.is_best_for(tempo, range)
 
   // It never leaves the range needlessly.
   claim every rpm in range.low..=range.high {
@@ -48,7 +48,7 @@ pub spec fn wanted_range(interval: Interval) -> RpmRange {
 
 // It's the beat or half of it, to the nearest whole rpm, and says truly whether it's in range. The
 // other pace is no nearer to the range, and it's further if it's the slower one.
-pub spec fn Cadence.suits(self, tempo: Int, range: RpmRange) -> Bool {
+pub spec fn Cadence.is_best_for(self, tempo: Int, range: RpmRange) -> Bool {
   matches(@rpm, tempo, @pace)
     and @is_in_range == (range.low <= @rpm <= range.high)
     and every other: Int {

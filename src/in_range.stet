@@ -22,7 +22,7 @@ pub fn time_of(interval: Interval, millis: Int) -> Score {
   if interval.kind == :sprint { Score { sprint: millis } } else { Score { other: millis } }
 }
 
-pub fn suits(song: Song, interval: Interval) -> Bool {
+pub fn has_speed_in_range(song: Song, interval: Interval) -> Bool {
   cadence.suggest(song.tempo, cadence.range_for(interval)).is_in_range
 }
 
@@ -40,11 +40,11 @@ spec fn count_between(music: Music, interval: Interval, from: Int, to: Int) -> I
 spec fn length_of(intervals: [Interval]) -> Int { intervals.sum(interval => interval.length) }
 
 // The time in range in the sprints, or in all the other intervals, each at its planned time.
-spec fn count_in(music: Music, intervals: [Interval], are_sprints: Bool) -> Int {
+spec fn count_over_class(music: Music, intervals: [Interval], are_sprints: Bool) -> Int {
   last = intervals.last() else return 0
   earlier = intervals[..intervals.size - 1]
   start = length_of(earlier)
-  count_in(music, earlier, are_sprints)
+  count_over_class(music, earlier, are_sprints)
     + if (last.kind == :sprint) == are_sprints {
       count_between(music, last, start, start + last.length)
     } else {
@@ -53,7 +53,8 @@ spec fn count_in(music: Music, intervals: [Interval], are_sprints: Bool) -> Int 
 }
 
 pub spec fn Score.measures(self, music: Music, intervals: [Interval]) -> Bool {
-  @sprint == count_in(music, intervals, true) and @other == count_in(music, intervals, false)
+  @sprint == count_over_class(music, intervals, true)
+    and @other == count_over_class(music, intervals, false)
 }
 
 pub spec fn Score.adds_up(self, intervals: [Interval]) -> Bool {
@@ -90,8 +91,8 @@ fn millis_in_range(music: Music, interval: Interval, start: Int) -> Int {
   var millis = 0, time = start
   while time < end and music.lead_at(time) is some(lead) {
     until = min(lead.until, end)
-    proof count_steady(music, interval, start, time, until, suits(lead.song, interval))
-    if suits(lead.song, interval) { millis += until - time }
+    proof count_steady(music, interval, start, time, until, has_speed_in_range(lead.song, interval))
+    if has_speed_in_range(lead.song, interval) { millis += until - time }
     time = until
   }
 

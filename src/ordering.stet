@@ -195,7 +195,7 @@ fn Search.candidates(self, place: Int) -> List<Candidate> {
 fn Search.candidate(self, song: Song, bit: Int) -> Candidate {
   var ahead = List.filled(@intervals.size + 1, Score {})
   for i, interval in reverse @intervals {
-    millis = if in_range.suits(song, interval) { Int(interval.length) } else { 0 }
+    millis = if in_range.has_speed_in_range(song, interval) { Int(interval.length) } else { 0 }
     ahead[i] = ahead[i + 1].plus(in_range.time_of(interval, millis))
   }
 

@@ -64,9 +64,10 @@ table landing_name(landing: Landing) -> Str {
 // From `start` on, riders pedal to this song at this speed.
 data Stretch { start: Int, song: Song?, speed: Cadence? }
 
-spec fn Stretch.suits(self, slot: Slot, music: Music) -> Bool {
+spec fn Stretch.is_right_for(self, slot: Slot, music: Music) -> Bool {
   music.plays(@song, @start) and match @song {
-    some(song) => @speed is some(speed) and speed.suits(song.tempo, wanted_range(slot.interval))
+    some(song) =>
+      @speed is some(speed) and speed.is_best_for(song.tempo, wanted_range(slot.interval))
     none => @speed is none
   }
 }
@@ -74,7 +75,7 @@ spec fn Stretch.suits(self, slot: Slot, music: Music) -> Bool {
 fn stretches(slot: Slot, music: Music) -> List<Stretch> {
   claim result.map(stretch => Passage { start: stretch.start, song: stretch.song })
     == music.passages(slot.start.time, slot.end.time)
-  claim every stretch in result { stretch.suits(slot, music) }
+  claim every stretch in result { stretch.is_right_for(slot, music) }
 
   range = cadence.range_for(slot.interval)
   music.passages(slot.start.time, slot.end.time).map(passage => Stretch {
