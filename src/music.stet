@@ -60,6 +60,10 @@ pub fn Music.start_of(self, place: Int) -> Int {
   @tracks[place].first_beat - @tracks[place].song.intro
 }
 
+// The place in the list of the song that leads at that time, or the number of songs once the
+// playlist has ended.
+fn Music.place_at(self, time: Int) -> Int { @tracks.partition_point(track => track.end <= time) }
+
 // A minute in milliseconds, scaled as a Tempo is.
 const scaled_minute = 60_000_000
 
@@ -110,7 +114,7 @@ pub fn Music.beats_between(self, from: Int, to: Int) -> List<Beat> {
   }
 
   var beats = List<Beat>()
-  for i in @tracks.partition_point(track => track.end <= from)..@tracks.size {
+  for i in @place_at(from)..@tracks.size {
     invariant every beat in beats { from <= beat.time <= to and @has_beat(beat) }
     invariant every earlier in 0..i {
       every beat: Beat {
@@ -203,7 +207,7 @@ pub fn Music.lead_at(self, time: Int) -> Lead? {
     }
   }
 
-  track = try @tracks.get(@tracks.partition_point(track => track.end <= time))
+  track = try @tracks.get(@place_at(time))
   Lead { song: track.song, until: track.end }
 }
 
@@ -225,7 +229,7 @@ pub fn Music.count_back(self, time: Int, beats: Int) -> Int? {
     every earliest: Int { @is_count(max(start, earliest), time, beats, earliest) }
   }
 
-  track = try @tracks.get(@tracks.partition_point(track => track.end <= time))
+  track = try @tracks.get(@place_at(time))
   time - track.length_of(beats)
 }
 
@@ -270,7 +274,7 @@ pub fn Music.passages(self, from: Int, to: Int) -> List<Passage> {
   if from >= @end { return [Passage { start: from, song: none }] }
 
   // A song leads through its own intro too, once no earlier one is playing.
-  leading = @tracks.partition_point(track => track.end <= from)
+  leading = @place_at(from)
   var passages: List<Passage> = [Passage { start: from, song: @tracks[leading].song }]
   for i, track in @tracks[leading + 1..] {
     // The passages are in order, since each one starts before its own song hands over.
