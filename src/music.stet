@@ -211,12 +211,9 @@ pub fn Music.lead_at(self, time: Int) -> Lead? {
   Lead { song: track.song, until: track.end }
 }
 
-// The count starts that many beats before the cue, to the nearest millisecond, unless `earliest` is
-// later than that.
-pub spec fn Music.is_count(self, start: Int, time: Int, beats: Int, earliest: Int) -> Bool {
-  song = @song_at(time) else return false
-  length = (2 * beats * 60_000_000 + song.tempo) / (2 * song.tempo)
-  start == max(time - length, earliest)
+// How long a count of that many beats lasts in the song, to the nearest millisecond.
+pub spec fn count_length(beats: Int, song: Song) -> Int {
+  (2 * beats * 60_000_000 + song.tempo) / (2 * song.tempo)
 }
 
 // Counts back from a cue at the tempo of its song, even to before that song or the class begins.
@@ -226,7 +223,7 @@ pub fn Music.count_back(self, time: Int, beats: Int) -> Int? {
 
   claim (result is none) == (@song_at(time) is none)
   claim if result is some(start) {
-    every earliest: Int { @is_count(max(start, earliest), time, beats, earliest) }
+    @song_at(time) is some(song) and start == time - count_length(beats, song)
   }
 
   track = try @tracks.get(@place_at(time))

@@ -2,7 +2,7 @@
 import printf
 import ./cadence { Cadence, wanted_range }
 import ./clock
-import ./music { Beat, Landing, Music, Passage }
+import ./music { Beat, Landing, Music, Passage, count_length }
 import ./playlist { Song }
 import ./rules { actual_total, counts_as, planned_total }
 import ./schedule { Slot }
@@ -92,8 +92,11 @@ fn Sheet.ready_start(self, slot: Slot, music: Music) -> Int? {
   spec song = music.song_at(slot.start.time)
   claim (result is not none)
     == (@count_in > 0 and slot.interval.kind == :sprint and @slots.size > 0 and song is not none)
+
+  // It's that many beats before the sprint, unless the row above is later than that.
   claim if result is some(start) {
-    music.is_count(start, slot.start.time, @count_in, @latest_start)
+    song is some(sprint_song)
+      and start == max(slot.start.time - count_length(@count_in, sprint_song), @latest_start)
   }
 
   // The warning never comes after the sprint. Unless it's level with the row above, it leaves time
