@@ -136,39 +136,17 @@ pub fn Sheet.add(edit self, slot: Slot, music: Music) -> Text {
   claim @sprints.on_phrase
     == old @sprints.on_phrase + if slot.interval.kind == :sprint { hit } else { 0 }
 
-  var text = ""
-  if @is_empty() {
-    text += row(timing("START", "LENGTH", "MOVED", "CHANGE", "ON"), "RPM", "CUE", "")
-  }
-
+  var text = if @is_empty() { heading() } else { "" }
   ready = @ready_start(slot, music)
   landing = music.landing_at(slot.start.time)
+  ridden = stretches(slot, music)
   @count(slot, landing)
-  for i, stretch in stretches(slot, music) {
-    invariant @latest_start == if i == 0 { old @latest_start } else { passages[i - 1].start }
-    invariant Sheet.start_row.calls.size == i + Int(i > 0 and ready is not none)
-    invariant if i > 0 and ready is some(time) { Sheet.start_row(_, time) called }
+  if ridden.any(stretch => stretch.speed?.is_in_range == false) { @has_rpm_out_of_range = true }
 
-    if stretch.speed?.is_in_range == false { @has_rpm_out_of_range = true }
-    speed = describe_speed(stretch.speed)
-    song = "[{stretch.song?.title else "no music"}]"
-    if i > 0 {
-      text += row(timing(@start_row(stretch.start), "", "", "", ""), speed, "", song)
-      continue
-    }
-
-    words = "{slot.interval.label} {song}"
-    if ready is some(time) {
-      text += row(timing(@start_row(time), "", "", "", ""), speed, "ready", words.trim_start())
-    }
-
-    length = clock.format(slot.length())
-    moved = clock.format_change(slot.start.shift())
-    change = clock.format_change(slot.length() - slot.interval.length)
-    times = timing(@start_row(stretch.start), length, moved, change, landing_name(landing))
-    text += row(times, speed, slot.interval.kind.name, words.trim_start())
-  }
-
+  cued = ridden[0]
+  if ready is some(time) { text += ready_row(@start_row(time), slot, cued) }
+  text += cue_row(@start_row(cued.start), slot, cued, landing)
+  for change in ridden[1..] { text += change_of_song_row(@start_row(change.start), change) }
   text
 }
 
@@ -181,8 +159,34 @@ fn Sheet.start_row(edit self, time: Int) -> Text {
   clock.format(time)
 }
 
+fn heading() -> Text {
+  row(timing("START", "LENGTH", "MOVED", "CHANGE", "ON"), "RPM", "CUE", "")
+}
+
+fn ready_row(start: Str, sprint: Slot, cued: Stretch) -> Text {
+  row(timing(start), describe_speed(cued.speed), "ready", label_and_song(sprint, cued))
+}
+
+fn cue_row(start: Str, slot: Slot, cued: Stretch, landing: Landing) -> Text {
+  length = clock.format(slot.length())
+  moved = clock.format_change(slot.start.shift())
+  change = clock.format_change(slot.length() - slot.interval.length)
+  times = timing(start, length, moved, change, landing_name(landing))
+  row(times, describe_speed(cued.speed), slot.interval.kind.name, label_and_song(slot, cued))
+}
+
+fn change_of_song_row(start: Str, stretch: Stretch) -> Text {
+  row(timing(start), describe_speed(stretch.speed), "", describe_song(stretch.song))
+}
+
 // The columns have fixed widths, since a row is printed before the later ones are known.
-fn timing(start: Str, length: Str, moved: Str, change: Str, landing: Str) -> Text {
+fn timing(
+  start: Str,
+  length: Str = "",
+  moved: Str = "",
+  change: Str = "",
+  landing: Str = "",
+) -> Text {
   "{start.pad_start(9)} {length.pad_start(10)} {moved.pad_start(8)} {change.pad_start(8)}  {landing.pad_end(6)}"
 }
 
@@ -190,6 +194,12 @@ fn row(times: Str, speed: Str, kind: Str, words: Str) -> Text {
   line = "{times}  {speed.pad_end(9)}  {kind.pad_end(8)}  {printf.replace_control_chars(words)}"
   "{line.trim_end()}\n"
 }
+
+fn label_and_song(slot: Slot, cued: Stretch) -> Text {
+  "{slot.interval.label} {describe_song(cued.song)}".trim_start()
+}
+
+fn describe_song(song: Song?) -> Text { "[{song?.title else "no music"}]" }
 
 fn describe_speed(speed: Cadence?) -> Text {
   suggested = speed else return "  -"
