@@ -21,10 +21,15 @@ pub data Limits {
   flex: Percent,
 }
 
-pub fn Limits.leeway(self, interval: Interval) -> Int { interval.length * @flex / 100 }
+fn Limits.leeway(self, interval: Interval) -> Int { interval.length * @flex / 100 }
 
 pub fn Limits.shortest(self, interval: Interval) -> Int {
   interval.minimum else max(interval.length - @leeway(interval), 1)
+}
+
+// Only an effort has a longest length. Any other interval may grow as far as the other rules allow.
+pub fn Limits.longest(self, interval: Interval) -> Int? {
+  if interval.kind.load == :effort { interval.length + @leeway(interval) } else { none }
 }
 
 // Where the class stands at a cue. A negative gain is time that's been lost.
@@ -50,7 +55,7 @@ pub fn Position.after(self, interval: Interval, time: Int, limits: Limits) -> Po
   length = time - @time
   gain = length - interval.length
   if length < limits.shortest(interval) { return none }
-  if interval.kind.load == :effort and gain > limits.leeway(interval) { return none }
+  if limits.longest(interval) is some(longest) and length > longest { return none }
 
   var end = Position { ..self, planned: @planned + interval.length, time }
   match interval.kind.load {

@@ -197,9 +197,7 @@ fn free_times(start: Position, interval: Interval, limits: Limits) -> List<Int> 
   }
 
   var repaying = max(interval.length - gained, limits.shortest(interval))
-  if interval.kind.load == :effort {
-    repaying = min(repaying, interval.length + limits.leeway(interval))
-  }
+  if limits.longest(interval) is some(longest) { repaying = min(repaying, longest) }
 
   planned = start.planned + interval.length
   repaid = (start.time + repaying).clamp(planned - limits.shift, planned + limits.shift)

@@ -47,7 +47,10 @@ pub fn Zone.on_plan(limits: Limits) -> Zone {
 // Where `interval` may start, if it's to end in this zone.
 pub fn Zone.before(self, interval: Interval, limits: Limits) -> Zone {
   account = account_of(interval.kind.load)
-  most_gain = if interval.kind.load == :effort { limits.leeway(interval) } else { 2 * limits.shift }
+
+  // With no longest length, it gains the most if it starts a whole shift early and ends one late.
+  longest = limits.longest(interval) else (interval.length + 2 * limits.shift)
+  most_gain = longest - interval.length
   most_loss = interval.length - limits.shortest(interval)
   @widened(account, rest_of_class, most_gain)
     .widened(rest_of_class, account, most_loss)
