@@ -36,6 +36,25 @@ const aims_kept = 200
 pub fn best_times(schedule: Schedule, music: Music) -> List<Int> {
   claim schedule.allows(result)
 
+  // The first pass finds a good route quickly, so that the second can drop most others early.
+  good = improve(current_route(schedule, music), schedule, music, :quick)
+  var best = improve(good, schedule, music, :thorough)
+
+  // Those passes try few times between the beats, and one cue may have to be there for another to
+  // reach a phrase or a beat. Phrases get a pass of their own, so that beats can't crowd them out.
+  for target in Target.all {
+    if target == :beats and best.cost.missed_beats == 0 { continue }
+    zones = zones_to_miss_fewer(target, best.cost, schedule, music) else continue
+    best = improve(best, schedule, music, :guided(zones))
+  }
+
+  best.times
+}
+
+// The pending intervals as they stand.
+fn current_route(schedule: Schedule, music: Music) -> Route {
+  claim result.is_legal(schedule, schedule.pending.size)
+
   var current = Route { times: [], end: schedule.settled, cost: Cost {} }
   for i, slot in schedule.pending {
     invariant current.is_legal(schedule, i)
@@ -46,41 +65,40 @@ pub fn best_times(schedule: Schedule, music: Music) -> List<Int> {
     current = current.extended(slot.end, current.cost_to(slot.end, slot.interval, next, landing))
   }
 
-  // The first pass finds a good route quickly, so that the second can drop most others early.
-  good = improve(current, schedule, music, :same_time)
-  var best = improve(good, schedule, music, :same_time_and_debts)
-
-  // Those passes try few times between the beats, and one cue may have to be there for another to
-  // reach a phrase or a beat. Phrases get a pass of their own, so that beats can't crowd them out.
-  for target in Target.all {
-    if target == :beats and best.cost.missed_beats == 0 { continue }
-    zones = zones_to_miss_fewer(target, best.cost, schedule, music) else continue
-    best = improve(best, schedule, music, :same_time, zones)
-  }
-
-  best.times
+  current
 }
 
-// Which routes compete, so that only the cheapest goes on. Routes with the same time and debts have
-// the same choices ahead. If their debts differ at all, the dearer may be the only way to a phrase.
-type Rivals = same_time | same_time_and_debts
+// A quick pass keeps one route for each time, and a thorough one for each time and debts. A guided
+// pass is a quick one in which each pending interval has to end in its own zone.
+type Pass = quick | thorough | guided(List<Zone>)
 
-// Returns `best` unless it finds a cheaper route. If there are `zones`, each interval ends in its
-// own.
-fn improve(
-  best: Route,
-  schedule: Schedule,
-  music: Music,
-  rivals: Rivals,
-  zones: [Zone] = [],
-) -> Route {
+// Routes with the same key compete, and only the cheapest goes on. Those with the same time and
+// debts have the same choices ahead. If their debts differ at all, the dearer may be the only way
+// to a phrase.
+fn Pass.rival_key(self, end: Position) -> (Int, Int, Int) {
+  match self {
+    :quick | :guided(_) => (end.time, 0, 0)
+    :thorough => (end.time, end.effort_gain, end.recovery_gain)
+  }
+}
+
+// The first and last times at which this pass lets the pending interval at `index` end.
+fn Pass.ends(self, index: Int, start: Position, interval: Interval) -> (Int, Int) {
+  match self {
+    :quick | :thorough => (Int.min_value(), Int.max_value())
+    :guided(zones) => zones[index].ends(start, interval)
+  }
+}
+
+// Returns `best` unless it finds a cheaper route.
+fn improve(best: Route, schedule: Schedule, music: Music, pass: Pass) -> Route {
   proved require best.is_legal(schedule, schedule.pending.size)
   claim result.is_legal(schedule, schedule.pending.size)
 
   bounds = costs_to_beat(best.cost, schedule, music)
   var routes: List<Route> = [Route { times: [], end: schedule.settled, cost: Cost {} }]
   for i in 0..schedule.pending.size {
-    routes = advance(routes, schedule, i, music, bounds[i], rivals, zones.get(i))
+    routes = advance(routes, schedule, i, music, bounds[i], pass)
   }
 
   routes.first() else best
@@ -131,8 +149,7 @@ fn advance(
   index: Int,
   music: Music,
   cost_to_beat: Cost,
-  rivals: Rivals,
-  zone: Zone?,
+  pass: Pass,
 ) -> List<Route> {
   proved require every route in routes { route.is_legal(schedule, index) }
   claim every route in result { route.is_legal(schedule, index + 1) }
@@ -147,7 +164,7 @@ fn advance(
   for route in routes {
     invariant every _, found in best { found.is_legal(schedule, index + 1) }
 
-    (earliest, latest) = zone?.ends(route.end, interval) else (Int.min_value(), Int.max_value())
+    (earliest, latest) = pass.ends(index, route.end, interval)
     choices.truncate(beat_count)
     for wanted in free_times(route.end, interval, schedule.limits) {
       time = wanted.clamp(earliest, latest)
@@ -162,13 +179,9 @@ fn advance(
       end = route.end.after(interval, choice.time, schedule.limits) else continue
       cost = route.cost_to(end, interval, next, choice.landing)
       if cost >= cost_to_beat { continue }
-      state = match rivals {
-        :same_time => (end.time, 0, 0)
-        :same_time_and_debts => (end.time, end.effort_gain, end.recovery_gain)
-      }
-
-      if best.get(state) is some(rival) and rival.cost <= cost { continue }
-      best[state] = route.extended(end, cost)
+      key = pass.rival_key(end)
+      if best.get(key) is some(rival) and rival.cost <= cost { continue }
+      best[key] = route.extended(end, cost)
     }
   }
 
