@@ -1,18 +1,9 @@
 // Chooses times for the pending cues. It only proposes them: the schedule decides what's legal.
+import ./costs { Cost, least_cost, nearby_beats }
 import ./music { Beat, Landing, Music }
 import ./schedule { Limits, Position, Schedule, Slot }
 import ./workout { Interval }
 import ./zone { Zone }
-
-// Costs compare field by field, so one more sprint on a phrase outweighs everything below it.
-data Cost {
-  missed_sprints: Int = 0,
-  missed_phrases: Int = 0,
-  missed_beats: Int = 0,
-  strain: Int = 0,
-}
-
-Cost is Ordered
 
 // One way to end the first few pending intervals.
 type Route { times: List<Int>, end: Position, cost: Cost }
@@ -25,10 +16,6 @@ spec fn Route.is_legal(self, schedule: Schedule, count: Int) -> Bool {
     and (count < schedule.pending.size or @end.time == @end.planned)
 }
 
-// These bound the choices for each cue, however large the allowed shift is. With the default shift,
-// every beat is tried up to 180 bpm, if a phrase has at least four.
-const phrases_tried = 16
-const beats_tried = 64
 const routes_kept = 10_000
 const aims_kept = 200
 
@@ -116,31 +103,6 @@ fn costs_to_beat(total: Cost, schedule: Schedule, music: Music) -> List<Cost> {
   bounds
 }
 
-// No route pays less than this for the slot's cue, since it's the best place with no other rule.
-fn least_cost(slot: Slot, music: Music, shift: Int) -> Cost {
-  planned = slot.start.planned
-  best = nearby_beats(music, planned, shift).first() else Beat { time: planned, landing: :off_beat }
-  Cost { strain: (best.time - planned).pow(2) }.with_cue(slot.interval, best.landing)
-}
-
-fn Cost.subtract(edit self, other: Cost) {
-  @missed_sprints -= other.missed_sprints
-  @missed_phrases -= other.missed_phrases
-  @missed_beats -= other.missed_beats
-  @strain -= other.strain
-}
-
-fn Cost.with_cue(self, cued: Interval, landing: Landing) -> Cost {
-  var cost = self
-  if landing != :phrase {
-    cost.missed_phrases += 1
-    if cued.kind == :sprint { cost.missed_sprints += 1 }
-    if landing == :off_beat { cost.missed_beats += 1 }
-  }
-
-  cost
-}
-
 // Extends the routes by the pending interval at `index`, and returns the cheapest first. A cost
 // only grows, so a route is dropped as soon as it reaches `cost_to_beat`.
 fn advance(
@@ -191,15 +153,6 @@ fn advance(
   kept
 }
 
-// Returns the phrase starts and then the other beats, each with the nearest first.
-fn nearby_beats(music: Music, planned: Int, shift: Int) -> List<Beat> {
-  var beats = music.beats_between(planned - shift, planned + shift)
-  beats.sort_by_int(beat => (beat.time - planned).abs())
-  phrases = beats.filter(beat => beat.landing == :phrase)
-  others = beats.filter(beat => beat.landing != :phrase)
-  phrases.first_items(phrases_tried) + others.first_items(beats_tried)
-}
-
 // The ends that are worth trying where no beat will do: on plan, after the planned length, and
 // after the length that repays what this kind of interval owes, or as much as the limits allow.
 fn free_times(start: Position, interval: Interval, limits: Limits) -> List<Int> {
@@ -242,8 +195,8 @@ fn Route.extended(take self, end: Position, cost: Cost) -> Route {
 // What a cue may aim for. Beats include phrase starts.
 type Target = phrases | beats
 
-fn Cost.misses(self, target: Target) -> (Int, Int, Int) {
-  (@missed_sprints, @missed_phrases, if target == :beats { @missed_beats } else { 0 })
+fn Target.misses(self, cost: Cost) -> (Int, Int, Int) {
+  (cost.missed_sprints, cost.missed_phrases, if self == :beats { cost.missed_beats } else { 0 })
 }
 
 // A choice of beats for some of the last few cues, as the zone that each of those cues has to be in
@@ -274,7 +227,7 @@ fn zones_to_miss_fewer(
     }
 
     aims = aims.flat_map(aim => aim.stepped_back(slot, beats, limits))
-    aims.retain(aim => aim.cost.misses(target) < bound.misses(target))
+    aims.retain(aim => target.misses(aim.cost) < target.misses(bound))
     aims = worth_keeping(aims)
     if aims.is_empty() { return none }
   }
