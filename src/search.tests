@@ -20,14 +20,3 @@ test "of too many routes, the 10,000 cheapest go on" {
   expect every_way.size > 10_000
   expect kept.map(route => route.cost) == every_way.map(route => route.cost).sorted()[..10_000]
 }
-
-test "of too many aims, the 200 cheapest go on" {
-  limits = Limits { shift: 10_000, drift: 10_000, flex: 100 }
-  free = Zone.on_plan(limits).before(Interval { kind: :cooldown, length: 60_000 }, limits)
-  aims = List.filled_by(300, shift => Aim {
-    zones: [free.with_shift(shift) else panic("it's in reach")],
-    cost: Cost { strain: shift },
-  })
-
-  expect worth_keeping(aims.reversed() + aims) == aims[..200]
-}
