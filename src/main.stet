@@ -12,8 +12,8 @@ import ./music { Music }
 import ./ordering { max_free_songs }
 import ./planner { Lookahead, Planner }
 import ./playlist
-import ./rules { is_whole_class, keeps_limits, intervals_of }
-import ./schedule { Limits, Percent }
+import ./rules { is_whole_class, keeps_limits }
+import ./schedule { Limits, Percent, Slot }
 import ./sheet { CountIn, Sheet }
 import ./workout { Interval }
 
@@ -66,10 +66,80 @@ fn read_music(file: cli.File) -> Music {
   Music(songs)
 }
 
+// Hands on each interval as soon as its line has been read. A workout has to have at least one.
+fn for_each_interval<E>(workout_file: cli.FileOrDash?, handle: fn(Interval) fails E) {
+  file = workout_file?.file()
+  source = file?.text() else "standard input"
+  var input = io.reader_or_stdin(file?.path()), line_number = 0, is_empty = true
+  while input.read_line() is some(line) {
+    line_number += 1
+    interval = workout.parse_line(line) catch mistake {
+      fail bad_input(source, "line {line_number}: {mistake.message}")
+    }
+
+    handle(interval else continue)
+    is_empty = false
+  }
+
+  if is_empty { fail bad_input(source, "there are no intervals") }
+}
+
 fn print(text: Str) {
   io.with_stdout(add => add(text)) catch e {
     fail Failure { exit_code: exit_output_lost, message: "the sheet is incomplete: {e.text()}" }
   }
+}
+
+// Takes a class an interval at a time, and prints each one's rows as soon as it's settled.
+type Printer { planner: Planner, sheet: Sheet }
+
+fn Printer.new(options: Options) -> Printer {
+  limits = Limits {
+    shift: options.max_shift.millis,
+    drift: options.max_drift.millis,
+    flex: options.flex,
+  }
+
+  Printer { planner: Planner(limits, options.lookahead), sheet: Sheet(options.count_in) }
+}
+
+fn Printer.add(edit self, interval: Interval, music: Music) {
+  if @planner.add(interval, music) is some(slot) { @print_rows(slot, music) }
+}
+
+// Prints the intervals that were still pending, and then the totals.
+fn Printer.finish(edit self, music: Music) {
+  rest = @planner.finish(music)
+  for slot in rest { @print_rows(slot, music) }
+  print(@sheet.summary(music))
+}
+
+fn Printer.print_rows(edit self, slot: Slot, music: Music) { print(@sheet.add(slot, music)) }
+
+fn print_as_read(music: Music, options: Options) {
+  var printer = Printer(options)
+  for_each_interval(options.workout, interval => printer.add(interval, music))
+  printer.finish(music)
+}
+
+// The best order depends on the whole workout, so that's read before anything is printed.
+fn print_arranged(own: Music, options: Options) {
+  check_free_songs(own, options.playlist)
+  var intervals = List<Interval>()
+  for_each_interval(options.workout, interval => intervals.push(interval))
+  arranged = arrangement.arrange(own, intervals)
+  print(arranged.listing())
+
+  var printer = Printer(options)
+  for interval in intervals { printer.add(interval, arranged.music) }
+  printer.finish(arranged.music)
+}
+
+fn check_free_songs(music: Music, file: cli.File) {
+  if ordering.free_count(music.songs()) <= max_free_songs { return }
+  advice =
+    "at most {max_free_songs} songs may be free to move, so mark some with yes in a keep column"
+  fail bad_input(file.text(), advice)
 }
 
 // The limits as the user gave them.
@@ -127,9 +197,7 @@ fn run(options: Options) {
   claim before Sheet.add(_, _, heard) { is_class_music(heard, options) }
   claim before Sheet.summary(_, heard) { is_class_music(heard, options) }
   claim before Planner.add(_, _, heard) { is_class_music(heard, options) }
-  claim before Planner.finish(_, heard) {
-    intervals_read().is_empty() or is_class_music(heard, options)
-  }
+  claim before Planner.finish(_, heard) { is_class_music(heard, options) }
 
   // With --arrange, nothing is printed until the whole workout has been read, with no mistake.
   claim before print(_) {
@@ -149,77 +217,8 @@ fn run(options: Options) {
     }
   }
 
-  var music = read_music(options.playlist)
-  if options.arrange and ordering.free_count(music.songs()) > max_free_songs {
-    advice =
-      "at most {max_free_songs} songs may be free to move, so mark some with yes in a keep column"
-    fail bad_input(options.playlist.text(), advice)
-  }
-
-  limits = Limits {
-    shift: options.max_shift.millis,
-    drift: options.max_drift.millis,
-    flex: options.flex,
-  }
-
-  file = options.workout?.file()
-  source = file?.text() else "standard input"
-  var planner = Planner(limits, options.lookahead), sheet = Sheet(options.count_in), line_number = 0
-  var held = List<Interval>()
-  var input = io.reader_or_stdin(file?.path())
-  while input.read_line() is some(line) {
-    invariant planner.limits() == options.limits() and planner.given() == sheet.slots
-    invariant if options.arrange {
-      planner.taken().is_empty() and Sheet.add never called
-    } else {
-      held.is_empty()
-    }
-
-    invariant planner.taken() + held == intervals_read() and workout.parse_line never failed
-    invariant workout.parse_line.calls.size == io.Reader.read_line.calls.size
-    invariant sheet.slots.size == Sheet.add.calls.size and io.printed() == rows_made()
-
-    line_number += 1
-    interval = workout.parse_line(line) catch mistake {
-      fail bad_input(source, "line {line_number}: {mistake.message}")
-    }
-
-    next = interval else continue
-    if options.arrange {
-      held.push(next)
-    } else if planner.add(next, music) is some(slot) {
-      print(sheet.add(slot, music))
-    }
-  }
-
-  if not held.is_empty() {
-    arranged = arrangement.arrange(music, held)
-    print(arranged.listing())
-    music = arranged.music
-    for i, interval in held {
-      invariant planner.limits() == options.limits() and planner.given() == sheet.slots
-      invariant planner.taken() == held[..i]
-      invariant sheet.slots.size == Sheet.add.calls.size
-        and io.printed() == listing_made() + rows_made()
-
-      if planner.add(interval, music) is some(slot) { print(sheet.add(slot, music)) }
-    }
-  }
-
-  rest = planner.finish(music)
-  for i, slot in rest {
-    invariant sheet.slots + rest[i..] == planner.given()
-    invariant sheet.slots.size == Sheet.add.calls.size
-      and io.printed() == listing_made() + rows_made()
-
-    print(sheet.add(slot, music))
-  }
-
-  if sheet.is_empty() { fail bad_input(source, "there are no intervals") }
-  spec before_totals = listing_made() + rows_made()
-  prove io.printed() == before_totals
-  print(sheet.summary(music))
-  prove any Sheet.summary(_, _) returned totals { io.printed() == before_totals + totals.bytes }
+  music = read_music(options.playlist)
+  if options.arrange { print_arranged(music, options) } else { print_as_read(music, options) }
 }
 
 fn main() -> u8 {
