@@ -66,22 +66,41 @@ fn read_music(file: cli.File) -> Music {
   Music(songs)
 }
 
-// Hands on each interval as soon as its line has been read. A workout has to have at least one.
-fn for_each_interval<E>(workout_file: cli.FileOrDash?, handle: fn(Interval) fails E) {
-  file = workout_file?.file()
-  source = file?.text() else "standard input"
-  var input = io.reader_or_stdin(file?.path()), line_number = 0, is_empty = true
-  while input.read_line() is some(line) {
-    line_number += 1
-    interval = workout.parse_line(line) catch mistake {
-      fail bad_input(source, "line {line_number}: {mistake.message}")
-    }
+// The workout's file, or standard input.
+type WorkoutReader { source: Text, input: io.Reader, line_number: Int = 0, is_empty: Bool = true }
 
-    handle(interval else continue)
-    is_empty = false
+fn WorkoutReader.open(operand: cli.FileOrDash?) -> WorkoutReader {
+  file = operand?.file()
+  WorkoutReader {
+    source: file?.text() else "standard input",
+    input: io.reader_or_stdin(file?.path()),
+  }
+}
+
+// Reads as far as the next interval. Returns none at the end, unless there were no intervals.
+fn WorkoutReader.next(edit self) -> Interval? {
+  claim if succeeds {
+    match result {
+      some(interval) => has_parsed_every_line() and intervals_read() == [interval]
+      none => has_read_to_the_end() and intervals_read().is_empty()
+    }
   }
 
-  if is_empty { fail bad_input(source, "there are no intervals") }
+  while @input.read_line() is some(line) {
+    invariant has_parsed_every_line() and intervals_read().is_empty()
+
+    @line_number += 1
+    interval = workout.parse_line(line) catch mistake {
+      fail bad_input(@source, "line {@line_number}: {mistake.message}")
+    }
+
+    if interval is none { continue }
+    @is_empty = false
+    return interval
+  }
+
+  if @is_empty { fail bad_input(@source, "there are no intervals") }
+  none
 }
 
 fn print(text: Str) {
@@ -104,35 +123,72 @@ fn Printer.new(options: Options) -> Printer {
 }
 
 fn Printer.add(edit self, interval: Interval, music: Music) {
-  if @planner.add(interval, music) is some(slot) { @print_rows(slot, music) }
+  proved require @planner.given() == @sheet.slots
+
+  if @planner.add(interval, music) is some(slot) { print_rows(edit @sheet, slot, music) }
 }
 
 // Prints the intervals that were still pending, and then the totals.
 fn Printer.finish(edit self, music: Music) {
+  proved require @planner.given() == @sheet.slots
+
+  claim if succeeds {
+    any Sheet.summary(_, _) returned totals { io.printed() == rows_made() + totals.bytes }
+  }
+
   rest = @planner.finish(music)
-  for slot in rest { @print_rows(slot, music) }
+  for i, slot in rest {
+    invariant @sheet.slots + rest[i..] == @planner.given()
+    invariant @sheet.slots.size == old @sheet.slots.size + Sheet.add.calls.size
+    invariant io.printed() == rows_made()
+
+    print_rows(edit @sheet, slot, music)
+  }
+
   print(@sheet.summary(music))
 }
 
-fn Printer.print_rows(edit self, slot: Slot, music: Music) { print(@sheet.add(slot, music)) }
+inline fn print_rows(edit sheet: Sheet, slot: Slot, music: Music) { print(sheet.add(slot, music)) }
 
 fn print_as_read(music: Music, options: Options) {
-  var printer = Printer(options)
-  for_each_interval(options.workout, interval => printer.add(interval, music))
+  var reader = WorkoutReader.open(options.workout), printer = Printer(options)
+  while reader.next() is some(interval) {
+    invariant has_parsed_every_line() and printer.has_taken(intervals_read(), options)
+
+    printer.add(interval, music)
+  }
+
   printer.finish(music)
 }
 
 // The best order depends on the whole workout, so that's read before anything is printed.
 fn print_arranged(own: Music, options: Options) {
   check_free_songs(own, options.playlist)
-  var intervals = List<Interval>()
-  for_each_interval(options.workout, interval => intervals.push(interval))
+  intervals = read_whole_workout(options.workout)
   arranged = arrangement.arrange(own, intervals)
   print(arranged.listing())
 
   var printer = Printer(options)
-  for interval in intervals { printer.add(interval, arranged.music) }
+  for i, interval in intervals {
+    invariant printer.has_taken(intervals[..i], options)
+
+    printer.add(interval, arranged.music)
+  }
+
   printer.finish(arranged.music)
+}
+
+fn read_whole_workout(operand: cli.FileOrDash?) -> List<Interval> {
+  claim if succeeds { has_read_to_the_end() and result == intervals_read() }
+
+  var reader = WorkoutReader.open(operand), intervals = List<Interval>()
+  while reader.next() is some(interval) {
+    invariant has_parsed_every_line() and intervals == intervals_read()
+
+    intervals.push(interval)
+  }
+
+  intervals
 }
 
 fn check_free_songs(music: Music, file: cli.File) {
@@ -149,6 +205,26 @@ spec fn Options.limits(self) -> Limits {
 
 spec fn intervals_read() -> [Interval] {
   workout.parse_line.calls.filter_map(call => call.result else none)
+}
+
+spec fn has_parsed_every_line() -> Bool {
+  workout.parse_line never failed
+    and workout.parse_line.calls.size == io.Reader.read_line.calls.size
+}
+
+spec fn has_read_to_the_end() -> Bool {
+  last io.Reader.read_line returned none
+    and workout.parse_line.calls.size == io.Reader.read_line.calls.size - 1
+    and workout.parse_line never failed
+}
+
+// These intervals have gone in, and the rows of each one that's settled have been printed.
+spec fn Printer.has_taken(self, intervals: [Interval], options: Options) -> Bool {
+  @planner.limits() == options.limits()
+    and @planner.taken() == intervals
+    and @planner.given() == @sheet.slots
+    and @sheet.slots.size == Sheet.add.calls.size
+    and io.printed() == listing_made() + rows_made()
 }
 
 spec fn rows_made() -> [u8] {
@@ -187,10 +263,7 @@ fn run(options: Options) {
 
   // The totals come only after the last line, when the sheet has the whole class.
   claim before Sheet.summary(sheet, _) {
-    last io.Reader.read_line returned none
-      and workout.parse_line.calls.size == io.Reader.read_line.calls.size - 1
-      and workout.parse_line never failed
-      and is_whole_class(sheet.slots, intervals_read(), options.limits())
+    has_read_to_the_end() and is_whole_class(sheet.slots, intervals_read(), options.limits())
   }
 
   // The cues, the rows and the totals go by the playlist that was read, in the chosen order.

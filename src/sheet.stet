@@ -146,7 +146,13 @@ pub fn Sheet.add(edit self, slot: Slot, music: Music) -> Text {
   cued = ridden[0]
   if ready is some(time) { text += ready_row(@start_row(time), slot, cued) }
   text += cue_row(@start_row(cued.start), slot, cued, landing)
-  for change in ridden[1..] { text += change_of_song_row(@start_row(change.start), change) }
+  for i, change in ridden[1..] {
+    invariant @latest_start == passages[i].start
+    invariant Sheet.start_row.calls.size == i + 1 + Int(ready is not none)
+
+    text += change_of_song_row(@start_row(change.start), change)
+  }
+
   text
 }
 
