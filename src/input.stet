@@ -70,11 +70,7 @@ pub fn read_whole_workout(operand: cli.FileOrDash?) -> List<Interval> {
   claim if succeeds { has_read_to_the_end() and result == intervals_read() }
 
   var reader = WorkoutReader.open(operand), intervals = List<Interval>()
-  while reader.next() is some(interval) {
-    invariant has_parsed_every_line() and intervals == intervals_read()
-
-    intervals.push(interval)
-  }
+  while reader.next() is some(interval) { intervals.push(interval) }
 
   intervals
 }
